@@ -1,0 +1,73 @@
+// The square floor that every maze is built on: its rooms, and the four sides of each.
+
+const largest_size = 8
+
+pub type GridSize = Int where 2 <= it <= largest_size
+pub type Coordinate = Int where 0 <= it < largest_size
+
+// A list of this size has a place for each `Room.slot`, or each `Edge.slot`, of any grid.
+pub const room_slots = largest_size * largest_size
+pub const edge_slots = 4 * room_slots
+
+// The sides are in clockwise order, which is the order that a left hand meets them in.
+pub table Side | dx: Int | dy: Int {
+  north        | 0       | -1
+  east         | 1       | 0
+  south        | 0       | 1
+  west         | -1      | 0
+}
+
+pub fn Side.clockwise(self) -> Side {
+  match self {
+    :north => :east
+    :east => :south
+    :south => :west
+    :west => :north
+  }
+}
+
+pub fn Side.opposite(self) -> Side { @clockwise().clockwise() }
+
+pub data Room { column: Coordinate, row: Coordinate }
+
+pub fn Room.slot(self) -> Int { @row * largest_size + @column }
+
+// Rooms are named as in a spreadsheet, with A1 at the top left.
+pub fn Room.name(self) -> Text { "{column_letter(@column)}{@row + 1}" }
+
+pub fn column_letter(column: Coordinate) -> Char { Char(u8(65 + column)) }
+
+pub fn Room.edge(self, side: Side) -> Edge { Edge { room: self, side } }
+
+// One side of a room, as it's seen from inside. It's either a wall or an opening.
+pub data Edge { room: Room, side: Side }
+
+pub fn Edge.slot(self) -> Int { 4 * @room.slot() + Int(@side) }
+
+pub fn Edge.clockwise(self) -> Edge { @room.edge(@side.clockwise()) }
+
+pub data Grid { size: GridSize }
+
+pub fn Grid.has(self, room: Room) -> Bool { room.column < @size and room.row < @size }
+
+pub fn Grid.room_at(self, column: Int, row: Int) -> Room? {
+  if 0 <= column < @size and 0 <= row < @size { Room { column, row } } else { none }
+}
+
+// Returns the same edge as it's seen from the room next door, or none at the outer wall.
+pub fn Grid.across(self, edge: Edge) -> Edge? {
+  room = try @room_at(edge.room.column + edge.side.dx, edge.room.row + edge.side.dy)
+  room.edge(edge.side.opposite())
+}
+
+// Lists the rooms in reading order.
+pub fn Grid.rooms(self) -> List<Room> {
+  List.filled_by(@size * @size, i => Room { column: i % @size, row: i / @size })
+}
+
+// Lists each edge between two rooms once, as it's seen from the west or the north.
+pub fn Grid.inner_edges(self) -> List<Edge> {
+  @rooms()
+    .flat_map(room => [room.edge(:east), room.edge(:south)])
+    .filter(edge => @across(edge) is not none)
+}
