@@ -28,6 +28,8 @@ pub fn Side.clockwise(self) -> Side {
 
 pub fn Side.opposite(self) -> Side { @clockwise().clockwise() }
 
+pub fn Side.counterclockwise(self) -> Side { @opposite().clockwise() }
+
 pub data Room { column: Coordinate, row: Coordinate }
 
 pub fn Room.slot(self) -> Int { @row * largest_size + @column }
@@ -45,6 +47,8 @@ pub data Edge { room: Room, side: Side }
 pub fn Edge.slot(self) -> Int { 4 * @room.slot() + Int(@side) }
 
 pub fn Edge.clockwise(self) -> Edge { @room.edge(@side.clockwise()) }
+
+pub fn Edge.counterclockwise(self) -> Edge { @room.edge(@side.counterclockwise()) }
 
 pub data Grid { size: GridSize }
 

@@ -1,0 +1,108 @@
+// The visitor's walk round a maze, with her left hand on the wall.
+import ./grid { Edge, Room }
+import ./maze { Maze }
+
+part tour_proofs
+
+// At step 1 she's in the gate's room, and `doors[step - 1]` is the opening that she takes next.
+pub type Tour { pub readonly maze: Maze, pub readonly doors: List<Edge> }
+  claim follows_left_wall(@maze, @doors) and @doors.last() == @maze.gate
+
+// Her hand slides clockwise along the room's walls, beginning at `edge`, until it finds an opening.
+fn first_opening(maze: Maze, edge: Edge) -> Edge {
+  (ahead, right) = (edge.clockwise(), edge.clockwise().clockwise())
+  if maze.is_open(edge) { return edge }
+  if maze.is_open(ahead) { return ahead }
+  if maze.is_open(right) { right } else { edge.counterclockwise() }
+}
+
+// Returns none once she has gone out by the gate.
+fn door_after(maze: Maze, door: Edge) -> Edge? {
+  came_in_by = try maze.grid.across(door)
+  first_opening(maze, came_in_by.clockwise())
+}
+
+spec fn follows_left_wall(maze: Maze, doors: [Edge]) -> Bool {
+  doors.first() == first_opening(maze, maze.gate.clockwise())
+    and every i in 1..doors.size { door_after(maze, doors[i - 1]) == doors[i] }
+}
+
+pub fn Tour.new(take maze: Maze) -> Tour {
+  claim terminates
+  claim identical(result.maze, maze)
+
+  var doors: List<Edge> = [first_opening(maze, maze.gate.clockwise())]
+  proof keeps_time(maze, doors, 0)
+  while door_after(maze, doors[doors.size - 1]) is some(next) {
+    invariant follows_left_wall(maze, doors) and doors.size <= time_at(maze, maze.gate) + 1
+    decreases time_at(maze, maze.gate) + 1 - doors.size
+
+    doors.push(next)
+    proof keeps_time(maze, doors, doors.size - 1)
+    proof gate_is_last(maze, next)
+  }
+
+  Tour { maze, doors }
+}
+
+pub fn Tour.last_step(self) -> Int { @doors.size }
+
+pub fn Tour.room_at(self, step: Int) -> Room {
+  require 1 <= step <= @last_step()
+
+  @doors[step - 1].room
+}
+
+// She goes through each opening exactly once from each side, and never through a wall.
+pub proof fn crosses_each_opening_twice(tour: Tour, edge: Edge, other_side: Edge) {
+  require tour.maze.grid.has(edge.room) and tour.maze.grid.across(edge) == other_side
+
+  times = if tour.maze.is_open(edge) { 1 } else { 0 }
+  claim tour.doors.count_of(edge) == times and tour.doors.count_of(other_side) == times
+
+  counts_crossings(tour, edge)
+  counts_crossings(tour, other_side)
+}
+
+// No room is sealed, since she walks to every one of them.
+pub proof fn reaches_every_room(tour: Tour, room: Room) {
+  require tour.maze.grid.has(room)
+  claim any door in tour.doors { door.room == room }
+
+  reaches_edge(tour, tour.maze.way_out(room))
+}
+
+// The number of rooms in the side branch that begins at an edge. A wall or a way out has none.
+pub spec fn rooms_behind(maze: Maze, edge: Edge) -> Int {
+  require maze.grid.has(edge.room)
+  decreases 255 - maze.distance(edge.room)
+  claim result >= 0
+
+  if not maze.is_open(edge) or edge == maze.way_out(edge.room) { return 0 }
+  back = maze.grid.across(edge) else return 0
+  1
+    + rooms_behind(maze, back.clockwise())
+    + rooms_behind(maze, back.clockwise().clockwise())
+    + rooms_behind(maze, back.counterclockwise())
+}
+
+// Whether she was in the room at both of these steps, and at none between them.
+pub spec fn are_consecutive(tour: Tour, room: Room, left: Int, back: Int) -> Bool {
+  1 <= left < back <= tour.doors.size
+    and tour.doors[left - 1].room == room
+    and tour.doors[back - 1].room == room
+    and every i in left..back - 1 { tour.doors[i].room != room }
+}
+
+// This is what the puzzle rests on: between consecutive visits she spends two steps on each room of
+// one branch.
+pub proof fn gap_is_twice_the_branch(tour: Tour, room: Room, left: Int, back: Int) {
+  require are_consecutive(tour, room, left, back)
+  claim tour.maze.grid.has(room)
+  claim back - left == 2 * rooms_behind(tour.maze, tour.doors[left - 1])
+
+  keeps_time(tour.maze, tour.doors, left - 1)
+  keeps_time(tour.maze, tour.doors, back - 1)
+  reaches_edge(tour, tour.doors[left - 1].clockwise())
+  sides_are_in_order(tour.maze, tour.doors[left - 1], tour.doors[back - 1])
+}
