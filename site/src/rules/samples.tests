@@ -1,6 +1,8 @@
 // Mazes and helpers that several files' tests share.
 import random
 import ./grid { Edge, Grid, GridSize, Room, Side }
+import ./book { Book }
+import ./tour { Tour }
 import ./mason
 import ./maze { Maze, WayOut }
 
@@ -38,3 +40,8 @@ pub fn any_maze(size: GridSize, seed: u32) -> Maze {
   var rng = random.new(seed)
   mason.build(Grid { size }, edit rng)
 }
+
+//   8      7 9      12
+//   3      6 10 16  11 13 15
+//   2 4    1 5 17   14
+pub fn small_book() -> Book { Book(Tour(small_maze())) }

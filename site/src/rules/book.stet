@@ -1,0 +1,125 @@
+// The guest book, which is all that the player is told about a tour.
+import ./grid { Edge, Grid, Room, room_slots }
+import ./tour { Tour, are_consecutive, gap_is_twice_the_branch, rooms_behind }
+
+// A room with a page lists every visit in order, though a blot may hide a visit's number. The tour
+// is private, so code that reasons from a Book knows only what the player does.
+pub type Book { tour: Tour, visits: List<List<Int>>, has_pages: List<Bool>, blots: List<Bool> }
+  claim @visits.size == room_slots and @has_pages.size == room_slots
+  claim @blots.size == @tour.doors.size
+
+// A side branch, measured by the visits before and after it. Only `Book.branch_after` makes one.
+pub type Branch {
+  pub readonly room: Room,
+  pub readonly left: Int,
+  pub readonly back: Int,
+  pub readonly size: Int,
+}
+
+// Every room begins with a clean page.
+pub fn Book.new(take walk: Tour) -> Book {
+  var visits = List.filled(room_slots, List<Int>())
+  for at, door in walk.doors { visits[door.room.slot()].push(at + 1) }
+
+  blots = List.filled(walk.doors.size, false)
+  Book { tour: walk, visits, has_pages: List.filled(room_slots, true), blots }
+}
+
+pub fn Book.without_page(self, room: Room) -> Book {
+  var thinner = self
+  thinner.has_pages[room.slot()] = false
+  thinner
+}
+
+pub fn Book.with_blot(self, step: Int) -> Book {
+  var stained = self
+  stained.blots[step - 1] = true
+  stained
+}
+
+pub fn Book.grid(self) -> Grid { @tour.maze.grid }
+
+pub fn Book.gate(self) -> Edge { @tour.maze.gate }
+
+pub fn Book.last_step(self) -> Int { @tour.last_step() }
+
+pub fn Book.has_page(self, room: Room) -> Bool { @has_pages[room.slot()] }
+
+// A room's page as the player sees it, with none for a blot. It's empty if there's no page.
+pub fn Book.page(self, room: Room) -> List<Int?> {
+  if not @has_page(room) { return [] }
+  @visits[room.slot()].map(step => if @blots[step - 1] { none } else { some(step) })
+}
+
+// Returns the room on whose page this step can be read, if there is one.
+pub fn Book.signed_at(self, step: Int) -> Room? {
+  if not (1 <= step <= @last_step()) or @blots[step - 1] { return none }
+  room = @tour.room_at(step)
+  if @has_page(room) { room } else { none }
+}
+
+// Whether the pages leave it possible that she was in this room at this step.
+pub fn Book.allows(self, room: Room, step: Int) -> Bool {
+  if not (1 <= step <= @last_step()) { return false }
+  if @signed_at(step) is some(signed) { return signed == room }
+  if not @has_page(room) { return true }
+
+  // The step would have to be under a blot, after the smaller numbers and before the larger ones.
+  var has_blot = false
+  for visit in @visits[room.slot()] {
+    is_blot = @blots[visit - 1]
+    if not is_blot and visit > step { break }
+    has_blot = is_blot
+  }
+
+  has_blot
+}
+
+// Measures the branch that she set off into at step `left`. That takes two numbers which can both
+// be read and are next to each other on one page. If a blot follows `left`, nothing is measured
+// across it.
+pub fn Book.branch_after(self, left: Int) -> Branch? {
+  claim if result is some(branch) {
+    branch.left == left
+      and @signed_at(left) == branch.room
+      and @signed_at(branch.back) == branch.room
+      and are_consecutive(@tour, branch.room, left, branch.back)
+  }
+
+  // The player is never told a size that the maze's own branch doesn't have.
+  claim if result is some(branch) {
+    @tour.maze.grid.has(branch.room)
+      and branch.size == rooms_behind(@tour.maze, @tour.doors[left - 1])
+  }
+
+  // No branch that can be measured is missed.
+  claim if result is none and @signed_at(left) is some(room) {
+    every back in 1..=@last_step() {
+      @signed_at(back) != room or not are_consecutive(@tour, room, left, back)
+    }
+  }
+
+  room = try @signed_at(left)
+  for at in left..@last_step() {
+    invariant every i in left..at { @tour.doors[i].room != room }
+
+    if @tour.doors[at].room != room { continue }
+
+    back = at + 1
+    if @signed_at(back) is none { return none }
+    proof gap_is_twice_the_branch(@tour, room, left, back)
+    return Branch { room, left, back, size: (back - left) / 2 }
+  }
+
+  none
+}
+
+// Lists every branch that can be measured, smallest first.
+pub fn Book.branches(self) -> List<Branch> {
+  var found = List<Branch>()
+  for step in 1..@last_step() {
+    if @branch_after(step) is some(branch) { found.push(branch) }
+  }
+
+  found.sorted_by(branch => branch.size)
+}

@@ -1,0 +1,29 @@
+import ./samples { room, small_book }
+
+test "a page lists each visit, with her returns from dead ends" {
+  book = small_book()
+  expect book.page(room("B2")) == [6, 10, 16]
+  expect book.page(room("A1")) == [8]
+  expect book.with_blot(10).page(room("B2")) == [6, none, 16]
+  expect book.without_page(room("B2")).page(room("B2")).is_empty()
+}
+
+test "a gap measures a branch" {
+  sizes = small_book().branches().map(it => (it.left, it.back, it.size))
+  expect sizes == [
+    (2, 4, 1), (7, 9, 1), (11, 13, 1), (13, 15, 1), (1, 5, 2), (6, 10, 2), (10, 16, 3), (5, 17, 6),
+  ]
+}
+
+test "nothing is measured from a blot, to a blot, across a blot or without a page" {
+  book = small_book().with_blot(10).without_page(room("C2"))
+  expect book.branch_after(each(0, 6, 10, 16, 11, 13, 17, 18)) is none
+  expect book.branch_after(5)?.size == 6
+}
+
+test "a blot can hide only a step that fits between its neighbors and is written nowhere else" {
+  book = small_book().with_blot(10).without_page(room("C2")).without_page(room("A3"))
+  allowed = List.filled_by(19, step => step).filter(step => book.allows(room("B2"), step))
+  expect allowed == [6, 10, 11, 13, 15, 16]
+  expect book.allows(room("C2"), 2) and not book.allows(room("C2"), 3)
+}
