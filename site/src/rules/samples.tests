@@ -3,6 +3,7 @@ import random
 import ./grid { Edge, Grid, GridSize, Room, Side }
 import ./book { Book }
 import ./tour { Tour }
+import ./plan { Plan }
 import ./mason
 import ./maze { Maze, WayOut }
 
@@ -45,3 +46,10 @@ pub fn any_maze(size: GridSize, seed: u32) -> Maze {
 //   3      6 10 16  11 13 15
 //   2 4    1 5 17   14
 pub fn small_book() -> Book { Book(Tour(small_maze())) }
+
+pub fn small_plan(open: [Edge] = [], walls: [Edge] = []) -> Plan {
+  var plan = Plan(Grid { size: 3 }, edge("B3", :south))
+  for door in open { plan.set(door, :open) }
+  for wall in walls { plan.set(wall, :wall) }
+  plan
+}

@@ -1,0 +1,120 @@
+// The player's plan of the maze, on which each edge is marked as a wall or an opening, or left
+// blank.
+import ./grid { Edge, Grid, Room, Side, edge_slots, room_slots }
+import ./maze { Maze }
+
+pub table Mark | symbol: u8 | noun: Str {
+  blank        | '.'        | "unmarked"
+  wall         | '#'        | "a wall"
+  open         | 'o'        | "an opening"
+}
+
+pub fn Mark.next(self) -> Mark {
+  match self {
+    :blank => :wall
+    :wall => :open
+    :open => :blank
+  }
+}
+
+// Each mark is kept twice, once for each room that it touches.
+pub type Plan { pub readonly grid: Grid, marks: List<Mark> }
+
+// The outer wall and the gate are given.
+pub fn Plan.new(floor: Grid, gate: Edge) -> Plan {
+  var plan = Plan { grid: floor, marks: List.filled(edge_slots, Mark.wall) }
+  for edge in floor.inner_edges() { plan.set(edge, :blank) }
+  plan.marks[gate.slot()] = :open
+  plan
+}
+
+pub fn Plan.mark(self, edge: Edge) -> Mark { @marks[edge.slot()] }
+
+// This does nothing to the outer wall or the gate.
+pub fn Plan.set(edit self, edge: Edge, mark: Mark) {
+  other_side = @grid.across(edge) else return
+  @marks[edge.slot()] = mark
+  @marks[other_side.slot()] = mark
+}
+
+pub fn Plan.edges_marked(self, mark: Mark) -> List<Edge> {
+  @grid.inner_edges().filter(edge => @mark(edge) == mark)
+}
+
+pub fn Plan.sides_marked(self, room: Room, mark: Mark) -> List<Edge> {
+  Side.all.map(side => room.edge(side)).filter(edge => @mark(edge) == mark)
+}
+
+pub fn true_mark(maze: Maze, edge: Edge) -> Mark {
+  if maze.is_open(edge) { :open } else { :wall }
+}
+
+pub fn Plan.of(maze: Maze) -> Plan {
+  var plan = Plan(maze.grid, maze.gate)
+  for edge in maze.grid.inner_edges() { plan.set(edge, true_mark(maze, edge)) }
+  plan
+}
+
+pub fn Plan.mistakes(self, maze: Maze) -> List<Edge> {
+  @grid.inner_edges().filter(edge => @mark(edge) != :blank and @mark(edge) != true_mark(maze, edge))
+}
+
+// All of the walls or all of the openings are enough, since either one settles the other.
+pub fn Plan.solves(self, maze: Maze) -> Bool {
+  blanks = @edges_marked(:blank)
+  @mistakes(maze).is_empty()
+    and (blanks.all(edge => maze.is_open(edge)) or blanks.all(edge => not maze.is_open(edge)))
+}
+
+// Lists the rooms that can be reached from `starts`. `can_pass` is given an edge's mark and the
+// room beyond it.
+pub fn Plan.spread(self, starts: [Room], can_pass: fn(Mark, Room) -> Bool) -> List<Room> {
+  var reached = List<Room>(), is_reached = [false; room_slots]
+  var waiting: List<Room> = starts
+  while waiting.pop() is some(room) {
+    if is_reached[room.slot()] { continue }
+    is_reached[room.slot()] = true
+    reached.push(room)
+    for side in Side.all {
+      beyond = @grid.across(room.edge(side)) else continue
+      if can_pass(@mark(beyond), beyond.room) { waiting.push(beyond.room) }
+    }
+  }
+
+  reached
+}
+
+// The groups of rooms that the marked openings join.
+pub type Pieces { pub readonly all: List<List<Room>>, numbers: List<Int?> }
+
+pub fn Plan.pieces(self) -> Pieces {
+  var all = List<List<Room>>(), numbers: List<Int?> = List.filled(room_slots, none)
+  for start in @grid.rooms() {
+    if numbers[start.slot()] is not none { continue }
+    piece = @spread([start], (mark, _) => mark == :open)
+    for room in piece { numbers[room.slot()] = all.size }
+    all.push(piece)
+  }
+
+  Pieces { all, numbers }
+}
+
+pub fn Pieces.are_joined(self, a: Room, b: Room) -> Bool {
+  @numbers[a.slot()] == @numbers[b.slot()]
+}
+
+// A plan is saved as one symbol for each inner edge.
+pub fn Plan.symbols(self) -> Text {
+  @grid.inner_edges().map(edge => @mark(edge).symbol).utf8_lossy()
+}
+
+// Symbols that were saved for a grid of another size are ignored, and an unknown one is a blank.
+pub fn Plan.with_symbols(take self, symbols: Str) -> Plan {
+  edges = @grid.inner_edges()
+  if symbols.size != edges.size { return self }
+  for i, edge in edges {
+    @set(edge, Mark.all.first_where(mark => mark.symbol == symbols[i]) else :blank)
+  }
+
+  self
+}
