@@ -39,6 +39,11 @@ pub fn Room.name(self) -> Text { "{column_letter(@column)}{@row + 1}" }
 
 pub fn column_letter(column: Coordinate) -> Char { Char(u8(65 + column)) }
 
+// The fewest steps between two rooms, if no wall were in the way.
+pub fn Room.distance_to(self, other: Room) -> Int {
+  (@column - other.column).abs() + (@row - other.row).abs()
+}
+
 pub fn Room.edge(self, side: Side) -> Edge { Edge { room: self, side } }
 
 // One side of a room, as it's seen from inside. It's either a wall or an opening.

@@ -53,3 +53,12 @@ pub fn small_plan(open: [Edge] = [], walls: [Edge] = []) -> Plan {
   for wall in walls { plan.set(wall, :wall) }
   plan
 }
+
+pub fn small_book_of(names: [Str]) -> Book {
+  var book = small_book()
+  for other in book.grid().rooms() {
+    if not names.has(other.name()) { book = book.without_page(other) }
+  }
+
+  book
+}

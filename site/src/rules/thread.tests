@@ -1,0 +1,55 @@
+import random
+import ./grid { GridSize }
+import ./plan { true_mark }
+import ./samples { any_maze, edge, small_book, small_book_of, small_plan }
+import ./tour { Tour }
+
+fn known(thread: Thread) -> Text {
+  thread.sightings().map(it => "{it.step}:{it.room.name()}").join(" ")
+}
+
+test "the thread follows the marks from the gate, and stops at a blank" {
+  plan = small_plan(open: [edge("B3", :west), edge("A3", :north)])
+  expect known(Thread(small_book_of([]), plan)) == "1:B3 2:A3 3:A2 17:B3"
+}
+
+test "it's followed back from the last step too" {
+  plan = small_plan(open: [edge("B3", :north)], walls: [edge("B3", :east)])
+  expect known(Thread(small_book_of([]), plan)) == "1:B3 16:B2 17:B3"
+}
+
+test "it's picked up at a dead end, far from the gate" {
+  plan = small_plan(open: [edge("A1", :east)], walls: [edge("A1", :south)])
+  expect known(Thread(small_book_of(["A1"]), plan)) == "1:B3 7:B1 8:A1 9:B1 17:B3"
+}
+
+test "it snags where the marks disagree with the book" {
+  plan = small_plan(open: [edge("B3", :north)], walls: [edge("B3", :west)])
+
+  // These marks would have her go north after step 1, and come in by the gate again at step 5.
+  expect Thread(small_book(), plan).snags == [edge("B3", :north), edge("B3", :south)]
+}
+
+test "true marks never snag it or lead it astray, and all of them give the whole tour" (
+  size: GridSize,
+  seed: u32,
+) {
+  maze = any_maze(size, seed)
+  tour = Tour(maze)
+  var rng = random.new(seed), book = Book(tour), plan = Plan(maze.grid, maze.gate)
+  for room in maze.grid.rooms() {
+    if rng.chance(0.5) { book = book.without_page(room) }
+    if rng.chance(0.3) { book = book.with_blot(1 + rng.below(tour.last_step())) }
+  }
+
+  for inner in maze.grid.inner_edges() {
+    if rng.chance(0.6) { plan.set(inner, true_mark(maze, inner)) }
+  }
+
+  (partial, whole) = (Thread(book, plan), Thread(book, Plan.of(maze)))
+  expect partial.snags.is_empty() and whole.snags.is_empty()
+  for at, door in tour.doors {
+    expect (partial.door(at + 1, :forward) else door) == door
+    expect whole.door(at + 1, :forward) == door
+  }
+}
