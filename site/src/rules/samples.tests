@@ -3,7 +3,7 @@ import random
 import ./grid { Edge, Grid, GridSize, Room, Side }
 import ./book { Book }
 import ./tour { Tour }
-import ./plan { Plan }
+import ./plan { Plan, true_mark }
 import ./mason
 import ./maze { Maze, WayOut }
 
@@ -61,4 +61,26 @@ pub fn small_book_of(names: [Str]) -> Book {
   }
 
   book
+}
+
+// This book has lost pages and gained blots at random, so it may not be solvable.
+pub fn any_book(maze: Maze, seed: u32) -> Book {
+  var rng = random.stream(seed, 1), book = Book(Tour(maze))
+  for each_room in maze.grid.rooms() {
+    if rng.chance(0.5) { book = book.without_page(each_room) }
+    if rng.chance(0.3) { book = book.with_blot(1 + rng.below(book.last_step())) }
+  }
+
+  book
+}
+
+// This plan has anything from none of the maze's marks to all of them.
+pub fn any_true_plan(maze: Maze, seed: u32) -> Plan {
+  var rng = random.stream(seed, 2), plan = Plan(maze.grid, maze.gate)
+  share = rng.float()
+  for inner in maze.grid.inner_edges() {
+    if rng.chance(share) { plan.set(inner, true_mark(maze, inner)) }
+  }
+
+  plan
 }

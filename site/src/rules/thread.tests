@@ -1,7 +1,5 @@
-import random
 import ./grid { GridSize }
-import ./plan { true_mark }
-import ./samples { any_maze, edge, small_book, small_book_of, small_plan }
+import ./samples { any_book, any_maze, any_true_plan, edge, small_book, small_book_of, small_plan }
 import ./tour { Tour }
 
 fn known(thread: Thread) -> Text {
@@ -36,16 +34,7 @@ test "true marks never snag it or lead it astray, and all of them give the whole
 ) {
   maze = any_maze(size, seed)
   tour = Tour(maze)
-  var rng = random.new(seed), book = Book(tour), plan = Plan(maze.grid, maze.gate)
-  for room in maze.grid.rooms() {
-    if rng.chance(0.5) { book = book.without_page(room) }
-    if rng.chance(0.3) { book = book.with_blot(1 + rng.below(tour.last_step())) }
-  }
-
-  for inner in maze.grid.inner_edges() {
-    if rng.chance(0.6) { plan.set(inner, true_mark(maze, inner)) }
-  }
-
+  (book, plan) = (any_book(maze, seed), any_true_plan(maze, seed))
   (partial, whole) = (Thread(book, plan), Thread(book, Plan.of(maze)))
   expect partial.snags.is_empty() and whole.snags.is_empty()
   for at, door in tour.doors {

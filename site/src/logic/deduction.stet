@@ -1,0 +1,34 @@
+// One step of reasoning: some marks to make, and why they must be right.
+import ../rules/book { Book, Branch }
+import ../rules/grid { Edge, Room }
+import ../rules/plan { Mark, Pieces, Plan }
+import ../rules/thread { Direction, Obstacle, Thread }
+
+pub data Finding { edge: Edge, mark: Mark }
+
+// A step that she may have taken, from a room where she's known to have been.
+pub data Move { step: Int, direction: Direction, from: Room, to: Room }
+
+pub type Reason =
+  | next_door(Move)
+  | only_way(Move)
+  | passed_by(Move, Obstacle)
+  | doors_found(Room)
+  | doors_needed(Room)
+  | strangers(Room, Room)
+  | would_loop(Room, Room)
+  | would_seal(List<Room>)
+
+// Each finding is about an edge that's still blank.
+pub data Deduction { reason: Reason, findings: List<Finding> }
+
+pub fn Deduction.new(take reason: Reason, edges: [Edge], mark: Mark) -> Deduction {
+  Deduction { reason, findings: edges.map(edge => Finding { edge, mark }) }
+}
+
+// Everything that the player can see.
+pub data Evidence { book: read Book, plan: read Plan, thread: Thread, pieces: Pieces }
+
+pub fn Evidence.new(book: Book, plan: Plan) -> Evidence {
+  Evidence { book, plan, thread: Thread(book, plan), pieces: plan.pieces() }
+}

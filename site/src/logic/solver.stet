@@ -1,0 +1,44 @@
+// Solves a book as a person would, by deductions that can each be explained. It never guesses.
+import ../rules/book { Book }
+import ../rules/plan { Plan }
+import ./by_rooms
+import ./by_steps
+import ./deduction { Deduction, Evidence }
+
+// The tactics are tried in this order, which is roughly how easy they are to spot.
+type Tactic = only_ways | door_counts | strangers | walls_passed | loops | last_exits
+
+fn Tactic.apply(self, seen: Evidence) -> List<Deduction> {
+  match self {
+    :only_ways => by_steps.only_ways(seen)
+    :door_counts => by_rooms.door_counts(seen)
+    :strangers => by_rooms.strangers(seen)
+    :walls_passed => by_steps.walls_passed(seen)
+    :loops => by_rooms.loops(seen)
+    :last_exits => by_rooms.last_exits(seen)
+  }
+}
+
+// Returns all that's found by the first tactic that finds anything.
+pub fn easiest(book: Book, plan: Plan) -> List<Deduction> {
+  seen = Evidence(book, plan)
+  for tactic in Tactic.all {
+    found = tactic.apply(seen)
+    if not found.is_empty() { return found }
+  }
+
+  []
+}
+
+// Returns deductions that settle every edge of a blank plan, or none if the tactics get stuck.
+pub fn solve(book: Book) -> List<Deduction>? {
+  var plan = Plan(book.grid(), book.gate()), solution = List<Deduction>()
+  while not plan.edges_marked(:blank).is_empty() {
+    found = easiest(book, plan)
+    if found.is_empty() { return none }
+    for finding in found.flat_map(it => it.findings) { plan.set(finding.edge, finding.mark) }
+    solution.append(found)
+  }
+
+  solution
+}
