@@ -2,7 +2,7 @@
 import ../rules/book { Book, Branch }
 import ../rules/grid { Edge, Room }
 import ../rules/plan { Mark, Pieces, Plan }
-import ../rules/thread { Direction, Obstacle, Thread }
+import ../rules/thread { Direction, Obstacle, Sighting, Thread }
 
 pub data Finding { edge: Edge, mark: Mark }
 
@@ -18,6 +18,10 @@ pub type Reason =
   | strangers(Room, Room)
   | would_loop(Room, Room)
   | would_seal(List<Room>)
+  | branch_full(Branch, List<Room>)
+  | branch_border(Branch, List<Room>)
+  | branch_shapes(Branch, List<List<Room>>)
+  | routes(Sighting, Sighting, List<List<Room>>)
 
 // Each finding is about an edge that's still blank.
 pub data Deduction { reason: Reason, findings: List<Finding> }

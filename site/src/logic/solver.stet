@@ -1,21 +1,37 @@
 // Solves a book as a person would, by deductions that can each be explained. It never guesses.
 import ../rules/book { Book }
 import ../rules/plan { Plan }
+import ./by_branches
 import ./by_rooms
+import ./by_routes
 import ./by_steps
 import ./deduction { Deduction, Evidence }
 
 // The tactics are tried in this order, which is roughly how easy they are to spot.
-type Tactic = only_ways | door_counts | strangers | walls_passed | loops | last_exits
+type Tactic =
+  | dead_ends
+  | full_branches
+  | only_ways
+  | door_counts
+  | walls_passed
+  | strangers
+  | loops
+  | last_exits
+  | short_legs
+  | borders
 
 fn Tactic.apply(self, seen: Evidence) -> List<Deduction> {
   match self {
+    :dead_ends => by_routes.dead_ends(seen)
+    :full_branches => by_branches.full_branches(seen)
     :only_ways => by_steps.only_ways(seen)
     :door_counts => by_rooms.door_counts(seen)
-    :strangers => by_rooms.strangers(seen)
     :walls_passed => by_steps.walls_passed(seen)
+    :strangers => by_rooms.strangers(seen)
     :loops => by_rooms.loops(seen)
     :last_exits => by_rooms.last_exits(seen)
+    :short_legs => by_routes.short_legs(seen)
+    :borders => by_branches.borders(seen)
   }
 }
 

@@ -1,6 +1,8 @@
 import ../rules/grid { GridSize }
 import ../rules/plan { true_mark }
-import ../rules/samples { any_book, any_maze, any_true_plan, small_book, small_book_of }
+import ../rules/samples {
+  any_book, any_maze, any_true_plan, edge, small_book, small_book_of, small_plan,
+}
 
 test "a full book is solved, and an empty one isn't" {
   expect solve(small_book()) is not none
@@ -18,4 +20,33 @@ test "every tactic finds only what's true and not yet marked" (size: GridSize, s
       expect finding.mark == true_mark(maze, finding.edge)
     }
   }
+}
+
+fn marks_of(found: [Deduction]) -> List<Text> {
+  found
+    .flat_map(it => it.findings)
+    .map(it => "{it.edge.room.name()} {it.edge.side.name} {it.mark.name}")
+    .sorted()
+}
+
+test "a branch whose rooms are all found is walled off, unless a blot hides its size" {
+  (book, plan) = (small_book_of(["B2", "B1", "A1"]), small_plan())
+  found = Tactic.full_branches.apply(Evidence(book, plan))
+  expect marks_of(found) == ["A1 south wall", "A1 south wall", "B1 east wall"]
+
+  blotted = book.with_blot(10)
+  expect marks_of(Tactic.full_branches.apply(Evidence(blotted, plan))) == ["A1 south wall"]
+}
+
+test "a gap of two finds the dead end next door" {
+  (book, plan) = (small_book_of(["A3", "B3"]), small_plan())
+  found = Tactic.dead_ends.apply(Evidence(book, plan))
+  expect marks_of(found) == ["A2 east wall", "A2 north wall", "A3 north open"]
+}
+
+test "two routes settle nothing that they disagree on, until one is blocked" {
+  book = small_book_of(["B2", "C1"]).with_blot(16)
+  (blank, blocked) = (small_plan(), small_plan(walls: [edge("B1", :east)]))
+  expect not marks_of(Tactic.short_legs.apply(Evidence(book, blank))).has("C2 north open")
+  expect marks_of(Tactic.short_legs.apply(Evidence(book, blocked))).has("C2 north open")
 }
