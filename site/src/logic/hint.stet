@@ -1,0 +1,58 @@
+// Chooses the hint for a plan.
+import ../rules/grid { Edge }
+import ../rules/plan { Mark, Plan, true_mark }
+import ./deduction { Deduction, Finding }
+import ./puzzle { Puzzle }
+import ./solver
+
+// A mistake is pointed out before anything else, since reasoning from it would mislead.
+pub type Hint = mistake(edge: Edge, others: Int) | next(Deduction)
+
+// Returns none only when every edge is marked correctly.
+pub fn hint_for(puzzle: Puzzle, plan: Plan) -> Hint? {
+  // Following a hint never leaves the player with a false mark.
+  claim if result is some(:next(step)) {
+    every finding in step.findings { finding.mark == true_mark(puzzle.tour.maze, finding.edge) }
+  }
+
+  // Nor is a true mark ever called a mistake.
+  claim if result is some(:mistake(edge, _)) {
+    plan.mark(edge) == if puzzle.tour.maze.is_open(edge) { Mark.wall } else { Mark.open }
+  }
+
+  maze = puzzle.tour.maze
+  mistakes = plan.mistakes(maze)
+  if mistakes.first() is some(edge) { return :mistake(edge, mistakes.size - 1) }
+
+  step = try next_deduction(puzzle, plan)
+  if not step.findings.all(finding => finding.mark == true_mark(maze, finding.edge)) {
+    panic("a tactic drew a false conclusion from true marks")
+  }
+
+  :next(step)
+}
+
+fn next_deduction(puzzle: Puzzle, plan: Plan) -> Deduction? {
+  if solver.easiest(puzzle.book, plan).first() is some(step) { return step }
+  resume_solution(puzzle, plan)
+}
+
+// The tactics are only known to get through in the order that the setter used them. Should a
+// player's order leave them stuck, the first step of that solution which isn't yet marked still
+// holds.
+fn resume_solution(puzzle: Puzzle, plan: Plan) -> Deduction? {
+  for step in puzzle.solution {
+    findings = step.findings.filter(finding => plan.mark(finding.edge) == :blank)
+    if not findings.is_empty() { return Deduction { reason: step.reason, findings } }
+  }
+
+  none
+}
+
+// The marks that the player would make to follow the hint.
+pub fn Hint.findings(self) -> List<Finding> {
+  match self {
+    :mistake(edge, _) => [Finding { edge, mark: :blank }]
+    :next(step) => step.findings
+  }
+}

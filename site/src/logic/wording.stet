@@ -1,0 +1,152 @@
+// Puts a hint into words, and says which rooms and walks it's about.
+import ../rules/book { Book, Branch }
+import ../rules/grid { Room }
+import ../rules/thread { Obstacle }
+import ./deduction { Move, Reason }
+import ./hint { Hint }
+
+pub data Explanation {
+  title: Text,
+  text: Text,
+  rooms: List<Room> = [],
+  walks: List<List<Room>> = [],
+}
+
+pub fn explain(advice: Hint, book: Book) -> Explanation {
+  match advice {
+    :next(step) => explain_reason(step.reason, book)
+    :mistake(edge, others) => {
+      beyond = book.grid().across(edge) else panic("only inner edges can be marked")
+      more = if others == 0 { "Everything else is right." } else { "I count {others} more." }
+      Explanation {
+        title: "That isn’t how I built it",
+        text: "Your mark between {edge.room.name()} and {beyond.room.name()} is a mistake. {more}",
+        rooms: [edge.room, beyond.room],
+      }
+    }
+  }
+}
+
+// Says what following the hint would do, as in "Mark 1 opening and 2 walls".
+pub fn call_to_action(advice: Hint) -> Text {
+  findings = advice.findings()
+  (openings, walls) =
+    (findings.count(it => it.mark == :open), findings.count(it => it.mark == :wall))
+  var parts = List<Text>()
+  if openings > 0 { parts.push(openings.with_noun("opening", "openings")) }
+  if walls > 0 { parts.push(walls.with_noun("wall", "walls")) }
+  if parts.is_empty() { "Rub it out" } else { "Mark {parts.join(" and ")}" }
+}
+
+fn explain_reason(reason: Reason, book: Book) -> Explanation {
+  var about = Explanation { title: title(reason), text: argument(reason, book) }
+  match reason {
+    :next_door(move) | :only_way(move) | :passed_by(move, _) => about.rooms = [move.from, move.to]
+    :doors_found(room) | :doors_needed(room) => about.rooms = [room]
+    :strangers(a, b) | :would_loop(a, b) => about.rooms = [a, b]
+    :would_seal(rooms) | :branch_full(_, rooms) | :branch_border(_, rooms) => about.rooms = rooms
+    :branch_shapes(_, walks) | :routes(_, _, walks) => {
+      about.rooms = walks.flat_map(walk => walk)
+      about.walks = walks
+    }
+  }
+
+  about
+}
+
+fn title(reason: Reason) -> Str {
+  match reason {
+    :next_door(_) => "One step apart"
+    :only_way(_) => "Only one way"
+    :passed_by(_, _) => "Her hand on the wall"
+    :doors_found(_) | :doors_needed(_) => "An opening for each visit"
+    :strangers(_, _) => "Neighbors, but strangers"
+    :would_loop(_, _) => "No loops"
+    :would_seal(_) => "No sealed rooms"
+    :branch_full(_, _) => "A whole branch"
+    :branch_border(_, _) => "In or out of a branch"
+    :branch_shapes(_, _) => "Mind the gap"
+    :routes(_, _, _) => "From one page to the next"
+  }
+}
+
+fn argument(reason: Reason, book: Book) -> Text {
+  match reason {
+    :next_door(move) => "She was in {move.from.name()} at step {move.step} and in {move.to.name()} at step {other_step(move)}, "
+      + "so the way between them is open."
+    :only_way(move) => "She was in {move.from.name()} at step {move.step}. Only {move.to.name()} will do for step {other_step(move)}: "
+      + "each other neighbor is walled off, lacks that number on its page, "
+      + "or is too far from where she was seen {if move.direction == :forward { "next" } else { "before" }}."
+    :passed_by(move, obstacle) =>
+      "{if_it_were_open(move)} But {objection(move, obstacle)}, so it’s a wall."
+    :doors_found(room) =>
+      "{door_count(book, room)} That many are open already, so the rest is wall."
+    :doors_needed(room) =>
+      "{door_count(book, room)} To have that many, it needs every side that isn’t walled."
+    :strangers(a, b) => "No number in {a.name()} is one away from a number in {b.name()}, so she never walked between them."
+    :would_loop(a, b) =>
+      "{a.name()} and {b.name()} are joined already. An opening between them would make a loop."
+    :would_seal(rooms) =>
+      "There’s only one way left to join {rooms_in_brief(rooms)} to the rest of the maze."
+    :branch_full(branch, rooms) =>
+      "{measurement(branch)} That’s accounted for by {rooms_in_brief(rooms)}, "
+        + "so the branch is walled off from every room but {branch.room.name()}."
+    :branch_border(branch, _) =>
+      "{measurement(branch)} Its only way in is from {branch.room.name()}, "
+        + "so it’s walled off from the rooms that she saw before or after it."
+    :branch_shapes(branch, walks) => "{measurement(branch)} {verdict_on(walks)}"
+    :routes(from, to, walks) =>
+      "She had {to.step - from.step} steps to get from {from.room.name()} at step {from.step} "
+        + "to {to.room.name()} at step {to.step}. {verdict_on(walks)}"
+  }
+}
+
+// This is the only sentence of a hint that gives a branch's size.
+fn measurement(branch: Branch) -> Text {
+  "Steps {branch.left} and {branch.back} are consecutive visits to {branch.room.name()}, "
+    + "so the branch between them has {branch.size.with_noun("room", "rooms")}."
+}
+
+fn other_step(move: Move) -> Int { move.step + move.direction.delta }
+
+fn if_it_were_open(move: Move) -> Text {
+  outcome = if move.direction == :forward {
+    "led her there at"
+  } else {
+    "brought her from there after"
+  }
+
+  "She was in {move.from.name()} at step {move.step}. If the side toward {move.to.name()} were open, "
+    + "her left hand would have {outcome} step {other_step(move)}."
+}
+
+fn objection(move: Move, obstacle: Obstacle) -> Text {
+  match obstacle {
+    :elsewhere(room) => "at that step she was in {room.name()}"
+    :not_on_page => "that step isn’t on {move.to.name()}’s page"
+    :too_far(seen) => "that’s too far from {seen.room.name()} at step {seen.step}"
+  }
+}
+
+fn door_count(book: Book, room: Room) -> Text {
+  visits = book.page(room).size
+  gate = if room == book.gate().room { ", counting the gate" } else { "" }
+  "{room.name()} has {visits.with_noun("visit", "visits")} on its page, "
+    + "so it has {visits.with_noun("opening", "openings")}{gate}."
+}
+
+fn rooms_in_brief(rooms: [Room]) -> Text {
+  if rooms.size > 3 { return "the {rooms.size} lit rooms" }
+  in_a_list(rooms.map(room => room.name()).sorted(), "and")
+}
+
+fn verdict_on(walks: [List<Room>]) -> Text {
+  listed = in_a_list(walks.map(walk => walk.map(room => room.name()).join("→")), "or")
+  if walks.size == 1 { return "With her left hand on the wall, only {listed} fits." }
+  "With her left hand on the wall she walked {listed}, and these marks hold whichever it was."
+}
+
+fn in_a_list(items: [Text], conjunction: Str) -> Text {
+  last = items.size - 1
+  if last == 0 { items[0] } else { "{items[..last].join(", ")} {conjunction} {items[last]}" }
+}
