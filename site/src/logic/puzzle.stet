@@ -10,11 +10,11 @@ import ./solver
 
 // A puzzle keeps more pages, or has fewer blots, if it couldn't otherwise be solved.
 pub table Wing | title: Str  | size: GridSize | pages: Int | blots: Int {
-  porch        | "Porch"     | 3              | 5          | 0
-  courtyard    | "Courtyard" | 4              | 7          | 0
-  gallery      | "Gallery"   | 5              | 10         | 1
-  palace       | "Palace"    | 6              | 14         | 3
-  labyrinth    | "Labyrinth" | 7              | 18         | 6
+  porch        | "Porch"     | 3              | 4          | 0
+  courtyard    | "Courtyard" | 4              | 6          | 0
+  gallery      | "Gallery"   | 5              | 9          | 1
+  palace       | "Palace"    | 6              | 12         | 3
+  labyrinth    | "Labyrinth" | 7              | 16         | 6
 }
 
 pub type Puzzle {
@@ -49,7 +49,7 @@ fn Puzzle.tear_out_pages(edit self, pages_wanted: Int, edit rng: Rng) {
   // A dead end's page has no gap to reason from, so those tend to go first.
   order = @book.grid()
     .rooms()
-    .map(room => (rng.below(if @book.page(room).size == 1 { 70 } else { 100 }), room))
+    .map(room => (rng.below(if @book.page(room).size == 1 { 50 } else { 100 }), room))
     .sorted_by(((turn, _)) => turn)
 
   var pages = order.size
