@@ -1,0 +1,28 @@
+.ground { fill: #dba066; }
+.tile, .opening { fill: var(--sand); }
+.posts { fill: var(--glaze); }
+.stairs { stroke: var(--clay); stroke-width: 4; }
+
+.blank {
+  stroke: #96552a;
+  stroke-width: 2.5;
+  stroke-linecap: round;
+  stroke-dasharray: 0 10;
+}
+
+.wall, .outer-wall { stroke: var(--glaze); stroke-width: 12; }
+
+.legend {
+  fill: #c9a37c;
+  font-size: 14px;
+  text-anchor: middle;
+  dominant-baseline: central;
+}
+
+@media (prefers-reduced-motion: no-preference) {
+  .wall { animation: rise 140ms ease-out; }
+}
+
+@keyframes rise {
+  from { stroke-width: 2; }
+}
