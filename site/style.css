@@ -49,7 +49,7 @@ h1 {
   letter-spacing: 0;
 }
 
-.table {
+.game {
   display: grid;
   grid-template-columns: minmax(0, 1fr) 25rem;
   align-items: start;
@@ -72,5 +72,5 @@ h1 {
 
 @media (max-width: 56rem) {
   .page { padding-inline: 0.6rem; }
-  .table { grid-template-columns: minmax(0, 1fr); }
+  .game { grid-template-columns: minmax(0, 1fr); }
 }

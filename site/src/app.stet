@@ -1,4 +1,6 @@
+import widgets/tabs
 import ./board/board { Board }
+import ./panels/choosers { Mornings, Wings }
 
 view Page() {
   <div class="page dark">
@@ -7,13 +9,15 @@ view Page() {
         <h1>"The Minotaur’s Guest Book"</h1>
         <p>"She kept her left hand on the wall. Where were the walls?"</p>
       </hgroup>
+      <Mornings/>
     </header>
     <main>
-      <div class="table">
+      <Wings/>
+      <tabs.Panel id="wings" class="game">
         <div class="play-area">
           <Board/>
         </div>
-      </div>
+      </tabs.Panel>
     </main>
   </div>
 }

@@ -1,4 +1,5 @@
-import test_tabs { css, open_tab }
+import test_tabs { css, open_blank_tab, open_tab, wait }
+import ./playing { page_in, porch }
 
 with test_tabs
 
@@ -7,4 +8,47 @@ test "the page opens on a blank courtyard with its pages laid out" {
   expect tab.count(css(".blank")) == 24 and tab.count(css(".wall")) == 0
   expect tab.count(css(".outer-wall")) == 15
   expect tab.count(css(".leaf")) == 6
+}
+
+test "each page is drawn in its own room, with its own steps" {
+  tab = open_tab(porch)
+  expect ["A2", "B2", "C2", "B3"].map(room => page_in(tab, room))
+    == ["3 5", "2 6 12 16", "13 15", "1 17"]
+  expect tab.count(css(".leaf")) == 4
+  expect tab.attribute(css(".leaf[data-room=C2]"), "transform") == "translate(250 150)"
+  expect tab.attribute(css(".gate"), "transform") == "translate(150 250)"
+}
+
+test "a blot hides its number" {
+  tab = open_tab("/?day=2027-01-08&wing=gallery")
+  expect page_in(tab, "C4") == "28 42" and tab.count(css(".leaf[data-room=C4] .blot")) == 1
+}
+
+test "choosing a wing and a morning changes the address, which reopens them" {
+  tab = open_tab("/")
+  expect tab.is_disabled("Next morning")
+  tab.click(css(".wing-name", text: "Palace"))
+  tab.click("Previous morning")
+  expect tab.address() == "/?day=2027-02-28&wing=palace"
+
+  tab.reload()
+  expect tab.is_visible("February 28, 2027") and tab.count(css(".blank")) == 60
+  tab.click("Today")
+  expect tab.is_visible("March 1, 2027")
+}
+
+test "a garbled address opens today's courtyard" {
+  tab = open_tab("/?day=2027-02-31&wing=attic")
+  expect tab.is_visible("March 1, 2027") and tab.count(css(".blank")) == 24
+}
+
+test "the player's own midnight offers a new maze, and leaves the old one open" {
+  tab = open_blank_tab()
+  tab.set_time_zone("Pacific/Honolulu")
+  tab.visit("/")
+  expect tab.is_disabled("Next morning")
+  wait(62m)
+  expect tab.is_visible("February 28, 2027")
+  tab.click("Next morning")
+  expect tab.is_visible("March 1, 2027")
 }

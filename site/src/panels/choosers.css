@@ -1,0 +1,20 @@
+.mornings {
+  display: flex;
+  align-items: center;
+  gap: 0.25rem;
+}
+
+time {
+  min-width: 8.5rem;
+  font: 1.1rem var(--serif);
+  text-align: center;
+}
+
+.wing-name { font: 600 1.1rem var(--serif); }
+small { color: var(--muted-foreground); }
+
+@media (max-width: 40rem) {
+  .wings { justify-content: space-between; gap: 0; }
+  .wings :global([role=tab]) { flex-direction: column; gap: 0; height: auto; padding: 0.3rem; }
+  .wing-name { font-size: 0.95rem; }
+}

@@ -1,0 +1,50 @@
+// The controls that choose a morning and a wing.
+import icons { Icon }
+import locale
+import widgets/tabs
+import ../logic/puzzle { Wing }
+import ../state/game
+
+pub view Mornings() {
+  live earlier = game.day.plus_days(-1)
+  live later = if game.day < game.today { game.day.plus_days(1) } else { none }
+
+  <nav class="mornings" aria-label="Mornings">
+    if game.day != game.today {
+      <button class="small" on.click={game.open(game.today, game.wing)}>"Today"</button>
+    }
+    <button
+      class="ghost icon"
+      aria-label="Previous morning"
+      disabled={@earlier is none}
+      on.click={if @earlier is some(day) { game.open(day, game.wing) }}
+    >
+      <Icon name={icons.chevron_left}/>
+    </button>
+    <time datetime="{game.day}">{locale.date(game.day, style: :long)}</time>
+    <button
+      class="ghost icon"
+      aria-label="Next morning"
+      disabled={@later is none}
+      on.click={if @later is some(day) { game.open(day, game.wing) }}
+    >
+      <Icon name={icons.chevron_right}/>
+    </button>
+  </nav>
+}
+
+pub view Wings() {
+  <tabs.Tabs
+    id="wings"
+    class="wings"
+    aria-label="Wings"
+    items={Wing.all}
+    selected={game.wing}
+    on.select={game.open(game.day, value)}
+  >
+    view label(wing) {
+      <span class="wing-name">{wing.title}</span>
+      <small>"{wing.size}×{wing.size}"</small>
+    }
+  </tabs.Tabs>
+}
