@@ -1,6 +1,10 @@
+import widgets/dialog
 import widgets/tabs
+import widgets/tooltips
 import ./board/board { Board }
 import ./panels/choosers { Mornings, Wings }
+import ./panels/tools { Tools }
+import ./state/game
 
 view Page() {
   <div class="page dark">
@@ -15,9 +19,12 @@ view Page() {
       <Wings/>
       <tabs.Panel id="wings" class="game">
         <div class="play-area">
-          <Board/>
+          <Board key="{game.day} {game.wing.name}"/>
+          <Tools/>
         </div>
       </tabs.Panel>
     </main>
+    <dialog.ConfirmDialog/>
+    <tooltips.Tooltips/>
   </div>
 }

@@ -1,5 +1,7 @@
 // What the page tests share.
 import test_tabs { BrowserTab, css, open_tab }
+import ./board/geometry { along, on_edge }
+import ./rules/grid { Grid }
 
 // This is the porch of January 8, 2027, with every step of its tour. Only A2, B2, C2 and B3 have
 // pages.
@@ -16,4 +18,29 @@ pub const porch = "/?day=2027-01-08&wing=porch"
 
 pub fn page_in(tab: BrowserTab, room: Str) -> Text {
   tab.texts(css(".leaf[data-room={room}] text")).join(" ")
+}
+
+// The points are in the board's own units, in which a room is 100 wide.
+pub fn drag_through(tab: BrowserTab, points: [(F64, F64)]) {
+  for i, (x, y) in points {
+    tab.point_at(css("#board"), x, y)
+    if i == 0 { tab.pointer_down() }
+  }
+
+  tab.pointer_up()
+}
+
+pub fn click_at(tab: BrowserTab, x: F64, y: F64) { drag_through(tab, [(x, y)]) }
+
+// Lists the porch's edges that are drawn with a class, each by its two rooms, as in "A1-B1".
+pub fn drawn(tab: BrowserTab, class: Str) -> Text {
+  names = Grid { size: 3 }.inner_edges().filter(edge => {
+    tab.count(css(".{class}[d='{along(edge)}'], .{class}[transform='{on_edge(edge)}']")) > 0
+  })
+
+  names
+    .filter_map(
+      edge => Grid { size: 3 }.across(edge).map(other => "{edge.room.name()}-{other.room.name()}")
+    )
+    .join(" ")
 }

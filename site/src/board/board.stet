@@ -1,14 +1,73 @@
 // The board that the player marks.
 import ../state/game
-import ./geometry
+import ./geometry { Point }
+import ./gesture { Gesture, Spot, spot_at }
 import ./leaves { Leaves }
 import ./masonry { Floor, Gate, Walls }
 
+const main_button = 0
+const right_button = 2
+
+data Press { pointer: Int, gesture: Gesture }
+
 pub view Board() {
-  <svg id="board" viewBox={geometry.view_box(game.plan.grid)} role="img" aria-label="The maze">
-    <Floor plan={game.plan}/>
+  var press: Press? = none
+  var hovered: Spot? = none
+
+  // A drag shows as it goes, but becomes part of the plan only when it's let go.
+  live plan = if @press is some(held) { held.gesture.drawn_on(game.plan) } else { game.plan }
+
+  fn begin(event: PointerEvent) {
+    // A second finger is a pinch or a slip, so it calls off the first one's drag.
+    if @press is some(held) and held.pointer != event.id {
+      @press = none
+    } else if event.button == main_button {
+      @press = Press { pointer: event.id, gesture: Gesture(game.plan.grid, point_of(event)) }
+    } else if event.button == right_button and spot_of(event) is some(:edge(edge)) {
+      game.mark(edge, if game.plan.mark(edge) == :open { :blank } else { :open })
+    }
+  }
+
+  fn follow(event: PointerEvent) {
+    @hovered = if event.touch { none } else { spot_of(event) }
+    if edit @press is some(held) and held.pointer == event.id {
+      held.gesture.move_to(point_of(event))
+    }
+  }
+
+  fn finish(event: PointerEvent) {
+    held = @press.take() else return
+    match held.gesture.tapped(point_of(event)) {
+      some(:edge(edge)) => game.cycle(edge)
+      else => game.change_plan(held.gesture.drawn_on(game.plan))
+    }
+  }
+
+  <svg
+    id="board"
+    viewBox={geometry.view_box(game.plan.grid)}
+    role="img"
+    aria-label="The maze"
+    on.pointerdown={begin(event)}
+    on.pointermove={follow(event)}
+    on.pointerup={finish(event)}
+    on.pointercancel={@press = none}
+    on.pointerleave={@hovered = none}
+    on.contextmenu={event.prevent_default()}
+  >
+    <Floor plan={@plan}/>
     <Gate gate={game.book.gate()}/>
     <Leaves book={game.book}/>
-    <Walls plan={game.plan}/>
+    <Walls plan={@plan}/>
+    if @press is none and @hovered is some(:edge(edge)) {
+      <path class="hovered" d={geometry.along(edge)}/>
+    }
   </svg>
 }
+
+fn point_of(event: PointerEvent) -> Point {
+  scale = geometry.width(game.plan.grid) / event.width
+  Point { x: event.x * scale - geometry.margin, y: event.y * scale - geometry.margin }
+}
+
+fn spot_of(event: PointerEvent) -> Spot? { spot_at(game.plan.grid, point_of(event)) }

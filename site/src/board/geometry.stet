@@ -42,3 +42,8 @@ pub fn in_room(room: Room) -> Text { "translate({center(room).text()})" }
 pub fn on_edge(edge: Edge) -> Text {
   "{in_room(edge.room)} rotate({90 * Int(edge.side)}) translate(0 -50)"
 }
+
+expect along(Room { column: 1, row: 0 }.edge(:south)) == "M 200 100 L 100 100"
+
+expect on_edge(Room { column: 1, row: 0 }.edge(:east))
+  == "translate(150 50) rotate(90) translate(0 -50)"

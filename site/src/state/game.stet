@@ -2,16 +2,23 @@
 import locale
 import router
 import time { Date }
+import extra/undo
 import ../logic/puzzle { Puzzle, Wing }
-import ../rules/plan { Plan }
+import ../rules/grid { Edge }
+import ../rules/plan { Mark, Plan }
 
 pub var today = local_today()
 pub var day = Date.parse(router.query("day") else "") else local_today()
 pub var wing = Wing.from_name(router.query("wing") else "") else Wing.courtyard
+var marks = ""
+var history = undo.History<Plan>.new()
 
 pub live puzzle = Puzzle(@day, @wing)
 pub live book = @puzzle.book
-pub live plan = Plan(@book.grid(), @book.gate())
+pub live blank_plan = Plan(@book.grid(), @book.gate())
+pub live plan = @blank_plan.with_symbols(@marks)
+pub live can_undo = @history.can_undo()
+pub live can_redo = @history.can_redo()
 
 fn local_today() -> Date { locale.local_date(Clock.now()) else time.date(Clock.now()) }
 
@@ -25,6 +32,36 @@ task watch_the_date {
 
 // The address names the puzzle, so that it can be sent to a friend.
 pub fn open(new_day: Date, new_wing: Wing) {
+  if (new_day, new_wing) == (@day, @wing) { return }
   (@day, @wing) = (new_day, new_wing)
+  @marks = ""
+  @history.clear()
   router.replace("?day={new_day}&wing={new_wing.name}")
 }
+
+pub fn mark(edge: Edge, new_mark: Mark) {
+  var marked = copy @plan
+  marked.set(edge, new_mark)
+  change_plan(marked)
+}
+
+pub fn cycle(edge: Edge) { mark(edge, @plan.mark(edge).next()) }
+
+// However much changes, it's one step to undo.
+pub fn change_plan(changed: Plan) {
+  if changed == @plan { return }
+  @history.record(@plan)
+  keep(changed)
+}
+
+pub fn undo_change() {
+  var earlier = copy @plan
+  if @history.undo(edit earlier) { keep(earlier) }
+}
+
+pub fn redo_change() {
+  var later = copy @plan
+  if @history.redo(edit later) { keep(later) }
+}
+
+fn keep(changed: Plan) { @marks = changed.symbols() }
