@@ -15,10 +15,8 @@
   --sea: #0f5f9c;
   --gold: #f0c06a;
   --serif: "Iowan Old Style", "Palatino Linotype", Palatino, "Book Antiqua", "Times New Roman", serif;
-  --background: var(--glaze);
-  --muted-foreground: #c4ab92;
-  --border: #4a3526;
   --font-heading: var(--serif);
+  background: var(--glaze);
 }
 
 body {
@@ -26,6 +24,8 @@ body {
 }
 
 .page {
+  --muted-foreground: #c4ab92;
+  --border: #4a3526;
   max-width: 74rem;
   margin: 0 auto;
   padding: 2.5rem 1.25rem 1rem;

@@ -44,3 +44,11 @@ pub fn drawn(tab: BrowserTab, class: Str) -> Text {
     )
     .join(" ")
 }
+
+pub fn solve_porch(tab: BrowserTab) {
+  for (x, y) in [(50.0, 100.0), (250.0, 100.0), (100.0, 250.0), (200.0, 250.0)] {
+    click_at(tab, x, y)
+  }
+}
+
+pub fn choose_wing(tab: BrowserTab, title: Str) { tab.click(css(".wing-name", text: title)) }

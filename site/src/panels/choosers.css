@@ -12,6 +12,7 @@ time {
 
 .wing-name { font: 600 1.1rem var(--serif); }
 small { color: var(--muted-foreground); }
+.solved { color: var(--gold); }
 
 @media (max-width: 40rem) {
   .wings { justify-content: space-between; gap: 0; }

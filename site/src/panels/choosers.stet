@@ -44,7 +44,11 @@ pub view Wings() {
   >
     view label(wing) {
       <span class="wing-name">{wing.title}</span>
-      <small>"{wing.size}×{wing.size}"</small>
+      if game.solved_wings.has(wing) {
+        <small class="solved">"✓ solved"</small>
+      } else {
+        <small>"{wing.size}×{wing.size}"</small>
+      }
     }
   </tabs.Tabs>
 }

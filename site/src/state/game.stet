@@ -1,22 +1,38 @@
 // The puzzle that's open, and the player's marks on it.
+import json { Json }
 import locale
 import router
+import storage
 import time { Date }
 import extra/undo
 import ../logic/puzzle { Puzzle, Wing }
 import ../rules/grid { Edge }
 import ../rules/plan { Mark, Plan }
 
+// This is what's saved of one puzzle. The puzzle itself is set again from its date and its wing.
+data Work { marks: Text = "", is_solved: Bool = false }
+Work is Json
+
+data Progress { puzzles: Map<Text, Work> = Map() }
+Progress is Json
+
 pub var today = local_today()
 pub var day = Date.parse(router.query("day") else "") else local_today()
 pub var wing = Wing.from_name(router.query("wing") else "") else Wing.courtyard
-var marks = ""
 var history = undo.History<Plan>.new()
+
+// Undo mustn't erase what another tab has done since.
+live progress = storage.slot("minotaur", Progress {}, on.outside_change: @history.clear())
+live work = work_on(@wing)
 
 pub live puzzle = Puzzle(@day, @wing)
 pub live book = @puzzle.book
 pub live blank_plan = Plan(@book.grid(), @book.gate())
-pub live plan = @blank_plan.with_symbols(@marks)
+pub live plan = @blank_plan.with_symbols(@work.marks)
+pub live is_solved = @plan.solves(@puzzle.tour.maze)
+
+pub live solved_wings = Wing.all.filter(it => work_on(it).is_solved)
+
 pub live can_undo = @history.can_undo()
 pub live can_redo = @history.can_redo()
 
@@ -34,7 +50,6 @@ task watch_the_date {
 pub fn open(new_day: Date, new_wing: Wing) {
   if (new_day, new_wing) == (@day, @wing) { return }
   (@day, @wing) = (new_day, new_wing)
-  @marks = ""
   @history.clear()
   router.replace("?day={new_day}&wing={new_wing.name}")
 }
@@ -64,4 +79,15 @@ pub fn redo_change() {
   if @history.redo(edit later) { keep(later) }
 }
 
-fn keep(changed: Plan) { @marks = changed.symbols() }
+fn keep(changed: Plan) {
+  save(Work { ..@work, marks: changed.symbols(), is_solved: changed.solves(@puzzle.tour.maze) })
+}
+
+fn save(latest: Work) {
+  name = saved_name(@wing)
+  @progress.change(it => it.puzzles[name] = latest)
+}
+
+fn work_on(which: Wing) -> Work { @progress.value.puzzles.get(saved_name(which)) else Work {} }
+
+fn saved_name(which: Wing) -> Text { "{@day} {which.name}" }
