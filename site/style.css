@@ -70,6 +70,14 @@ h1 {
   padding-top: 0.75rem;
 }
 
+.thread {
+  fill: none;
+  stroke: var(--thread);
+  stroke-width: 2.5;
+  stroke-linecap: round;
+  stroke-linejoin: round;
+}
+
 @media (max-width: 56rem) {
   .page { padding-inline: 0.6rem; }
   .game { grid-template-columns: minmax(0, 1fr); }

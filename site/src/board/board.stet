@@ -4,6 +4,7 @@ import ./geometry { Point }
 import ./gesture { Gesture, Spot, spot_at }
 import ./leaves { Leaves }
 import ./masonry { Floor, Gate, Walls }
+import ./workings { Workings }
 
 const main_button = 0
 const right_button = 2
@@ -59,6 +60,7 @@ pub view Board() {
     <Gate gate={game.book.gate()}/>
     <Leaves book={game.book}/>
     <Walls plan={@plan}/>
+    <Workings known={game.thread} book={game.book} plan={game.plan}/>
     if @press is none and @hovered is some(:edge(edge)) {
       <path class="hovered" d={geometry.along(edge)}/>
     }

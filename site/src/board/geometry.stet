@@ -11,6 +11,15 @@ pub data Point { x: F64, y: F64 }
 
 pub fn Point.text(self) -> Text { "{@x.to_fixed(0)} {@y.to_fixed(0)}" }
 
+pub fn Point.distance_to(self, other: Point) -> F64 { (other.x - @x).hypot(other.y - @y) }
+
+// Moves this far toward another point, but not past it.
+pub fn Point.toward(self, other: Point, length: F64) -> Point {
+  if length >= @distance_to(other) { return other }
+  share = length / @distance_to(other)
+  Point { x: @x + (other.x - @x) * share, y: @y + (other.y - @y) * share }
+}
+
 pub fn width(floor: Grid) -> F64 { F64(floor.size) * room_width + 2.0 * margin }
 
 pub fn view_box(floor: Grid) -> Text {

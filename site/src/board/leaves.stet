@@ -20,7 +20,7 @@ pub view Leaves(book: Book) {
 }
 
 // A page's entries are laid out in reading order.
-table place(count: Int, line: Int) -> Str {
+pub table place(count: Int, line: Int) -> Str {
   1 | _ => "0 0"
   2 | 0 => "0 -13"
   2 | _ => "0 14"

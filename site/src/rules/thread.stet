@@ -66,6 +66,10 @@ pub fn Thread.sightings(self) -> List<Sighting> {
   found
 }
 
+pub fn Thread.steps_in(self, room: Room) -> List<Int> {
+  @sightings().filter(it => it.room == room).map(it => it.step)
+}
+
 // Slides her hand along the marked walls at this step, and returns the first edge that isn't one.
 pub fn Thread.hand(self, plan: Plan, step: Int, direction: Direction) -> Edge? {
   var edge = direction.turn(try @door(step, direction.reversed()))
@@ -94,10 +98,12 @@ pub fn Thread.obstacle(self, book: Book, room: Room, step: Int, direction: Direc
 // out.
 pub fn Thread.only_way(self, book: Book, plan: Plan, step: Int, direction: Direction) -> Edge? {
   room = try @room(step)
+  has_all_doors =
+    book.has_page(room) and plan.sides_marked(room, :open).size == book.page(room).size
   var found: Edge? = none
   for side in Side.all {
     beyond = plan.grid.across(room.edge(side)) else continue
-    if plan.mark(beyond) == :wall { continue }
+    if plan.mark(beyond) == :wall or (has_all_doors and plan.mark(beyond) == :blank) { continue }
     if @obstacle(book, beyond.room, step + direction.delta, direction) is not none { continue }
     if found is not none { return none }
     found = room.edge(side)

@@ -1,3 +1,5 @@
+import random
+import ./plan { Mark }
 import ./grid { GridSize }
 import ./samples { any_book, any_maze, any_true_plan, edge, small_book, small_book_of, small_plan }
 import ./tour { Tour }
@@ -41,4 +43,16 @@ test "true marks never snag it or lead it astray, and all of them give the whole
     expect (partial.door(at + 1, :forward) else door) == door
     expect whole.door(at + 1, :forward) == door
   }
+}
+
+test "however wrong the marks are, the thread never contradicts a page" (
+  size: GridSize,
+  seed: u32,
+) {
+  maze = any_maze(size, seed)
+  book = any_book(maze, seed)
+  var rng = random.new(seed), plan = Plan(maze.grid, maze.gate)
+  for inner in maze.grid.inner_edges() { plan.set(inner, Mark.all[rng.below(3)]) }
+
+  expect Thread(book, plan).sightings().all(it => book.allows(it.room, it.step))
 }

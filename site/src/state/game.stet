@@ -8,6 +8,7 @@ import extra/undo
 import ../logic/puzzle { Puzzle, Wing }
 import ../rules/grid { Edge }
 import ../rules/plan { Mark, Plan }
+import ../rules/thread { Thread }
 
 // This is what's saved of one puzzle. The puzzle itself is set again from its date and its wing.
 data Work { marks: Text = "", is_solved: Bool = false }
@@ -29,6 +30,7 @@ pub live puzzle = Puzzle(@day, @wing)
 pub live book = @puzzle.book
 pub live blank_plan = Plan(@book.grid(), @book.gate())
 pub live plan = @blank_plan.with_symbols(@work.marks)
+pub live thread = Thread(@book, @plan)
 pub live is_solved = @plan.solves(@puzzle.tour.maze)
 
 pub live solved_wings = Wing.all.filter(it => work_on(it).is_solved)
