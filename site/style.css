@@ -70,6 +70,34 @@ h1 {
   padding-top: 0.75rem;
 }
 
+.panels h2 { font-size: 1.2rem; font-weight: 600; letter-spacing: 0; }
+.panels ol { margin: 0; padding: 0; list-style: none; }
+
+.panels header {
+  display: flex;
+  align-items: baseline;
+  justify-content: space-between;
+  gap: 1rem;
+  margin-bottom: 0.5rem;
+}
+
+.parchment {
+  padding: 0.9rem 1.1rem;
+  border-left: 0.5rem solid #8c3420;
+  border-radius: 0.25rem 0.6rem 0.6rem 0.25rem;
+  background: linear-gradient(90deg, #e6d3ae, var(--paper) 1.25rem);
+  color: var(--ink);
+  font: 1rem / 1.35 var(--serif);
+  font-variant-numeric: lining-nums;
+}
+
+.parchment header p { color: var(--faded-ink); font-style: italic; }
+
+/* A page has three gaps at most. Each has the same color in the panel and on the board. */
+.branch-0 { --branch: #0b7068; }
+.branch-1 { --branch: #7d3596; }
+.branch-2 { --branch: #85600a; }
+
 .thread {
   fill: none;
   stroke: var(--thread);

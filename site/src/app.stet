@@ -3,6 +3,8 @@ import widgets/tabs
 import widgets/tooltips
 import ./board/board { Board }
 import ./panels/choosers { Mornings, Wings }
+import ./panels/itinerary { Itinerary }
+import ./panels/reading { Reading }
 import ./panels/tools { Tools }
 import ./state/game
 
@@ -21,6 +23,10 @@ view Page() {
         <div class="play-area">
           <Board key="{game.day} {game.wing.name}"/>
           <Tools/>
+        </div>
+        <div class="panels">
+          <Reading room={game.chosen} book={game.book} known={game.thread}/>
+          <Itinerary/>
         </div>
       </tabs.Panel>
     </main>

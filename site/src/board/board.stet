@@ -4,6 +4,7 @@ import ./geometry { Point }
 import ./gesture { Gesture, Spot, spot_at }
 import ./leaves { Leaves }
 import ./masonry { Floor, Gate, Walls }
+import ./overlays { Choice }
 import ./workings { Workings }
 
 const main_button = 0
@@ -40,7 +41,8 @@ pub view Board() {
     held = @press.take() else return
     match held.gesture.tapped(point_of(event)) {
       some(:edge(edge)) => game.cycle(edge)
-      else => game.change_plan(held.gesture.drawn_on(game.plan))
+      some(:room(room)) => game.choose(room)
+      none => game.change_plan(held.gesture.drawn_on(game.plan))
     }
   }
 
@@ -59,6 +61,7 @@ pub view Board() {
     <Floor plan={@plan}/>
     <Gate gate={game.book.gate()}/>
     <Leaves book={game.book}/>
+    <Choice chosen={game.chosen} book={game.book} known={game.thread}/>
     <Walls plan={@plan}/>
     <Workings known={game.thread} book={game.book} plan={game.plan}/>
     if @press is none and @hovered is some(:edge(edge)) {

@@ -6,7 +6,7 @@ import storage
 import time { Date }
 import extra/undo
 import ../logic/puzzle { Puzzle, Wing }
-import ../rules/grid { Edge }
+import ../rules/grid { Edge, Room }
 import ../rules/plan { Mark, Plan }
 import ../rules/thread { Thread }
 
@@ -20,6 +20,7 @@ Progress is Json
 pub var today = local_today()
 pub var day = Date.parse(router.query("day") else "") else local_today()
 pub var wing = Wing.from_name(router.query("wing") else "") else Wing.courtyard
+var last_chosen: Room? = none
 var history = undo.History<Plan>.new()
 
 // Undo mustn't erase what another tab has done since.
@@ -38,6 +39,10 @@ pub live solved_wings = Wing.all.filter(it => work_on(it).is_solved)
 pub live can_undo = @history.can_undo()
 pub live can_redo = @history.can_redo()
 
+// Until the player chooses a room, the busiest page shows how to read a gap.
+pub live chosen =
+  @last_chosen else @book.grid().rooms().sorted_by(room => -@book.page(room).size)[0]
+
 fn local_today() -> Date { locale.local_date(Clock.now()) else time.date(Clock.now()) }
 
 // Midnight offers a new maze, but doesn't take away the one that's open.
@@ -53,8 +58,11 @@ pub fn open(new_day: Date, new_wing: Wing) {
   if (new_day, new_wing) == (@day, @wing) { return }
   (@day, @wing) = (new_day, new_wing)
   @history.clear()
+  @last_chosen = none
   router.replace("?day={new_day}&wing={new_wing.name}")
 }
+
+pub fn choose(room: Room) { @last_chosen = room }
 
 pub fn mark(edge: Edge, new_mark: Mark) {
   var marked = copy @plan

@@ -1,0 +1,14 @@
+.cursor {
+  fill: none;
+  stroke: var(--sea);
+  stroke-width: 3.5;
+  stroke-linecap: round;
+  stroke-linejoin: round;
+}
+
+.tint {
+  fill: var(--branch);
+  fill-opacity: 0.1;
+  stroke: var(--branch);
+  stroke-width: 1.5;
+}
