@@ -3,6 +3,7 @@ import widgets/tabs
 import widgets/tooltips
 import ./board/board { Board }
 import ./panels/choosers { Mornings, Wings }
+import ./panels/host { Host }
 import ./panels/itinerary { Itinerary }
 import ./panels/reading { Reading }
 import ./panels/tools { Tools }
@@ -25,6 +26,7 @@ view Page() {
           <Tools/>
         </div>
         <div class="panels">
+          <Host/>
           <Reading room={game.chosen} book={game.book} known={game.thread}/>
           <Itinerary/>
         </div>

@@ -34,15 +34,17 @@ pub fn click_at(tab: BrowserTab, x: F64, y: F64) { drag_through(tab, [(x, y)]) }
 
 // Lists the porch's edges that are drawn with a class, each by its two rooms, as in "A1-B1".
 pub fn drawn(tab: BrowserTab, class: Str) -> Text {
-  names = Grid { size: 3 }.inner_edges().filter(edge => {
-    tab.count(css(".{class}[d='{along(edge)}'], .{class}[transform='{on_edge(edge)}']")) > 0
-  })
+  floor = Grid { size: 3 }
+  var names = List<Text>()
+  for edge in floor.inner_edges() {
+    other = floor.across(edge) else continue
+    places = "[d='{along(edge)}'], [transform='{on_edge(edge)}'], [transform='{on_edge(other)}']"
+    if tab.count(css("#board .{class}:is({places})")) > 0 {
+      names.push("{edge.room.name()}-{other.room.name()}")
+    }
+  }
 
-  names
-    .filter_map(
-      edge => Grid { size: 3 }.across(edge).map(other => "{edge.room.name()}-{other.room.name()}")
-    )
-    .join(" ")
+  names.join(" ")
 }
 
 pub fn solve_porch(tab: BrowserTab) {

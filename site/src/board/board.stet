@@ -4,7 +4,7 @@ import ./geometry { Point }
 import ./gesture { Gesture, Spot, spot_at }
 import ./leaves { Leaves }
 import ./masonry { Floor, Gate, Walls }
-import ./overlays { Choice }
+import ./overlays { Choice, Proposals, Spotlight }
 import ./workings { Workings }
 
 const main_button = 0
@@ -64,6 +64,8 @@ pub view Board() {
     <Choice chosen={game.chosen} book={game.book} known={game.thread}/>
     <Walls plan={@plan}/>
     <Workings known={game.thread} book={game.book} plan={game.plan}/>
+    if game.explanation is some(about) { <Spotlight floor={game.plan.grid} rooms={about.rooms}/> }
+    if game.hint is some(advice) { <Proposals findings={advice.findings()}/> }
     if @press is none and @hovered is some(:edge(edge)) {
       <path class="hovered" d={geometry.along(edge)}/>
     }

@@ -12,3 +12,14 @@
   stroke: var(--branch);
   stroke-width: 1.5;
 }
+
+.dimmed { fill: #2a140659; shape-rendering: crispEdges; }
+
+.proposal {
+  fill: var(--sea);
+  stroke: white;
+  stroke-width: 1.5;
+  stroke-linejoin: round;
+}
+
+.proposed-blank { fill: #d8302a99; }

@@ -15,13 +15,13 @@ data Route { rooms: List<Room>, came_in_by: Edge?, needs: List<Finding> = [] }
 pub fn dead_ends(seen: Evidence) -> List<Deduction> {
   legs(seen)
     .filter(((from, to)) => from.room == to.room and to.step - from.step == 2)
-    .filter_map(((from, to)) => compare_routes(seen, from, to))
+    .filter_map(((from, to)) => compare_routes(seen, from, to, 1))
 }
 
 pub fn short_legs(seen: Evidence) -> List<Deduction> {
   legs(seen)
     .sorted_by(((from, to)) => to.step - from.step)
-    .filter_map(((from, to)) => compare_routes(seen, from, to))
+    .filter_map(((from, to)) => compare_routes(seen, from, to, most_routes))
 }
 
 // A leg runs between two known steps, and has at least one unknown step in it.
@@ -33,11 +33,11 @@ fn legs(seen: Evidence) -> List<(Sighting, Sighting)> {
 }
 
 // Whatever every possible route needs must be so.
-fn compare_routes(seen: Evidence, from: Sighting, to: Sighting) -> Deduction? {
+fn compare_routes(seen: Evidence, from: Sighting, to: Sighting, limit: Int) -> Deduction? {
   var routes = List<Route>()
   start = Route { rooms: [from.room], came_in_by: seen.thread.door(from.step, :backward) }
   explore(seen, start, from.step, to.step, edit routes)
-  if routes.is_empty() or routes.size > most_routes { return none }
+  if routes.is_empty() or routes.size > limit { return none }
 
   findings = routes[0].needs.filter(it => routes.all(route => route.mark(seen, it.edge) == it.mark))
   if findings.is_empty() { return none }

@@ -23,6 +23,13 @@ pub type Reason =
   | branch_shapes(Branch, List<List<Room>>)
   | routes(Sighting, Sighting, List<List<Room>>)
 
+pub fn Reason.branch(self) -> Branch? {
+  match self {
+    :branch_full(branch, _) | :branch_border(branch, _) | :branch_shapes(branch, _) => branch
+    else => none
+  }
+}
+
 // Each finding is about an edge that's still blank.
 pub data Deduction { reason: Reason, findings: List<Finding> }
 

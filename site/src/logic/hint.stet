@@ -56,3 +56,15 @@ pub fn Hint.findings(self) -> List<Finding> {
     :next(step) => step.findings
   }
 }
+
+// Returns what's left to do of a hint that was given for the plan `then`. It lapses when it has
+// been followed, or when some other mark changes, since its reasoning may have rested on that one.
+pub fn Hint.remaining(self, then: Plan, now: Plan) -> Hint? {
+  :next(step) = self else return if now == then { self } else { none }
+
+  var rewound = copy now
+  for finding in step.findings { rewound.set(finding.edge, :blank) }
+  findings = step.findings.filter(finding => now.mark(finding.edge) != finding.mark)
+  if rewound != then or findings.is_empty() { return none }
+  :next(Deduction { reason: step.reason, findings })
+}

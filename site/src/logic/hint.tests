@@ -1,4 +1,3 @@
-import random
 import time { Date }
 import ../rules/samples { any_true_plan, room }
 import ./puzzle { Wing }

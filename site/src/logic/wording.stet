@@ -1,16 +1,11 @@
-// Puts a hint into words, and says which rooms and walks it's about.
+// Puts a hint into words, and says which rooms it's about.
 import ../rules/book { Book, Branch }
 import ../rules/grid { Room }
 import ../rules/thread { Obstacle }
 import ./deduction { Move, Reason }
 import ./hint { Hint }
 
-pub data Explanation {
-  title: Text,
-  text: Text,
-  rooms: List<Room> = [],
-  walks: List<List<Room>> = [],
-}
+pub data Explanation { title: Text, text: Text, rooms: List<Room> = [] }
 
 pub fn explain(advice: Hint, book: Book) -> Explanation {
   match advice {
@@ -39,19 +34,17 @@ pub fn call_to_action(advice: Hint) -> Text {
 }
 
 fn explain_reason(reason: Reason, book: Book) -> Explanation {
-  var about = Explanation { title: title(reason), text: argument(reason, book) }
-  match reason {
-    :next_door(move) | :only_way(move) | :passed_by(move, _) => about.rooms = [move.from, move.to]
-    :doors_found(room) | :doors_needed(room) => about.rooms = [room]
-    :strangers(a, b) | :would_loop(a, b) => about.rooms = [a, b]
-    :would_seal(rooms) | :branch_full(_, rooms) | :branch_border(_, rooms) => about.rooms = rooms
-    :branch_shapes(_, walks) | :routes(_, _, walks) => {
-      about.rooms = walks.flat_map(walk => walk)
-      about.walks = walks
-    }
-  }
+  Explanation { title: title(reason), text: argument(reason, book), rooms: subjects(reason) }
+}
 
-  about
+fn subjects(reason: Reason) -> List<Room> {
+  match reason {
+    :next_door(move) | :only_way(move) | :passed_by(move, _) => [move.from, move.to]
+    :doors_found(room) | :doors_needed(room) => [room]
+    :strangers(a, b) | :would_loop(a, b) => [a, b]
+    :would_seal(rooms) | :branch_full(_, rooms) | :branch_border(_, rooms) => rooms
+    :branch_shapes(_, walks) | :routes(_, _, walks) => walks.flat_map(walk => walk)
+  }
 }
 
 fn title(reason: Reason) -> Str {

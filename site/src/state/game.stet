@@ -5,22 +5,27 @@ import router
 import storage
 import time { Date }
 import extra/undo
+import ../logic/hint { Hint, hint_for }
 import ../logic/puzzle { Puzzle, Wing }
+import ../logic/wording
 import ../rules/grid { Edge, Room }
 import ../rules/plan { Mark, Plan }
 import ../rules/thread { Thread }
 
 // This is what's saved of one puzzle. The puzzle itself is set again from its date and its wing.
-data Work { marks: Text = "", is_solved: Bool = false }
+data Work { marks: Text = "", hints: u32 = 0, is_solved: Bool = false }
 Work is Json
 
 data Progress { puzzles: Map<Text, Work> = Map() }
 Progress is Json
 
+data Asked { advice: Hint, plan: Plan }
+
 pub var today = local_today()
 pub var day = Date.parse(router.query("day") else "") else local_today()
 pub var wing = Wing.from_name(router.query("wing") else "") else Wing.courtyard
 var last_chosen: Room? = none
+var asked: Asked? = none
 var history = undo.History<Plan>.new()
 
 // Undo mustn't erase what another tab has done since.
@@ -38,6 +43,19 @@ pub live solved_wings = Wing.all.filter(it => work_on(it).is_solved)
 
 pub live can_undo = @history.can_undo()
 pub live can_redo = @history.can_redo()
+
+pub live next_wing = Wing.all
+  .filter(it => not @solved_wings.has(it))
+  .min_by(it => (Int(it) - Int(@wing)).floor_mod(Wing.all.size))
+
+pub live hint = if @asked is some(asked) and not @is_solved {
+  asked.advice.remaining(asked.plan, @plan)
+} else {
+  none
+}
+
+pub live explanation = @hint.map(advice => wording.explain(advice, @book))
+pub live hints_used = Int(@work.hints)
 
 // Until the player chooses a room, the busiest page shows how to read a gap.
 pub live chosen =
@@ -58,7 +76,7 @@ pub fn open(new_day: Date, new_wing: Wing) {
   if (new_day, new_wing) == (@day, @wing) { return }
   (@day, @wing) = (new_day, new_wing)
   @history.clear()
-  @last_chosen = none
+  (@last_chosen, @asked) = (none, none)
   router.replace("?day={new_day}&wing={new_wing.name}")
 }
 
@@ -87,6 +105,21 @@ pub fn undo_change() {
 pub fn redo_change() {
   var later = copy @plan
   if @history.redo(edit later) { keep(later) }
+}
+
+// Asks for a hint, or follows the one that's showing.
+pub fn use_hint() {
+  advice = @hint else return ask_for_hint()
+  var marked = copy @plan
+  for finding in advice.findings() { marked.set(finding.edge, finding.mark) }
+  change_plan(marked)
+}
+
+fn ask_for_hint() {
+  advice = hint_for(@puzzle, @plan) else return
+  if advice is :next(step) and step.reason.branch() is some(branch) { choose(branch.room) }
+  @asked = Asked { advice, plan: @plan }
+  save(Work { ..@work, hints: @work.hints + 1 })
 }
 
 fn keep(changed: Plan) {

@@ -1,0 +1,76 @@
+// The minotaur, who welcomes the player and gives the hints.
+import icons { Icon }
+import ../logic/wording { Explanation }
+import ../state/game
+
+pub view Host() {
+  live speech = game.explanation else small_talk()
+
+  <section class="host" aria-label="The minotaur">
+    <img src="/minotaur.svg" alt="" width="88" height="88"/>
+    <div class="speech" role="status">
+      <h2>{@speech.title}</h2>
+      <p>{@speech.text}</p>
+    </div>
+    <div class="row">
+      if not game.is_solved {
+        <button class="primary" on.click={game.use_hint()}>
+          if game.hint is some(advice) {
+            {wording.call_to_action(advice)}
+          } else {
+            <Icon name={icons.lightbulb}/>
+            "Ask for a hint"
+          }
+        </button>
+      } else if game.next_wing is some(wing) {
+        <button class="primary" on.click={game.open(game.day, wing)}>
+          "On to the {wing.title}"
+        </button>
+      }
+    </div>
+  </section>
+}
+
+fn small_talk() -> Explanation {
+  if game.is_solved { return congratulations() }
+  if not game.thread.snags.is_empty() {
+    return Explanation {
+      title: "The thread has snagged",
+      text: "Your marks would send her past the red cross at a step when the book says otherwise. "
+        + "One of them must be wrong.",
+    }
+  }
+
+  if game.plan == game.blank_plan {
+    return Explanation {
+      title: "Welcome. I rebuilt at dawn.",
+      text: "My guest walked every room, left hand on the wall. Each page lists the steps at which she "
+        + "passed it. Click between two rooms for a wall, and again for an opening.",
+    }
+  }
+
+  Explanation {
+    title: "Take your time",
+    text: "The red thread follows her hand as far as your marks allow. To mark faster, drag through "
+      + "rooms to open a path, or from corner to corner to build a wall.",
+  }
+}
+
+fn congratulations() -> Explanation {
+  help = if game.hints_used == 0 {
+    "without a single hint"
+  } else {
+    "with {game.hints_used.with_noun("hint", "hints")}"
+  }
+
+  farewell = if game.next_wing is none {
+    " That’s every wing. I shall build more by morning."
+  } else {
+    ""
+  }
+
+  Explanation {
+    title: "Just as I built it!",
+    text: "You mapped the {game.wing.title} {help}. Theseus needed a princess.{farewell}",
+  }
+}

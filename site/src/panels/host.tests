@@ -1,0 +1,66 @@
+import test_tabs { BrowserTab, css, open_tab }
+import ../playing { choose_wing, click_at, drag_through, drawn, porch, solve_porch }
+
+with test_tabs
+
+fn said(tab: BrowserTab) -> Text { tab.texts(css(".speech > *")).join(": ") }
+
+test "a hint explains itself and lights its rooms, and marks nothing until it's accepted" {
+  tab = open_tab(porch)
+  tab.click("Ask for a hint")
+  expect said(tab)
+    == "One step apart: She was in B3 at step 1 and in B2 at step 2, so the way between them is open."
+  expect (drawn(tab, "proposed-open"), drawn(tab, "opening")) == ("B2-B3", "")
+  expect tab.count(css(".dimmed")) == 7
+  expect tab.count(css(".dimmed[data-room=B2], .dimmed[data-room=B3]")) == 0
+
+  tab.click("Mark 1 opening")
+  expect (drawn(tab, "proposed-open"), drawn(tab, "opening")) == ("", "B2-B3")
+}
+
+test "a hint about a gap opens that page, and can be followed by hand" {
+  tab = open_tab("/?day=2027-01-08&wing=courtyard")
+  drag_through(tab, [(300.0, 100.0), (300.0, 200.0)])
+  tab.click("Ask for a hint")
+  expect said(tab)
+    == "Mind the gap: Steps 22 and 24 are consecutive visits to D2, so the branch between "
+      + "them has 1 room. With her left hand on the wall, only D2→D1→D2 fits."
+  expect tab.is_visible("Room D2") and tab.is_visible("Mark 1 opening and 1 wall")
+
+  click_at(tab, 300.0, 50.0)
+  click_at(tab, 350.0, 100.0)
+  expect tab.is_visible("Mark 1 opening")
+  click_at(tab, 350.0, 100.0)
+  expect tab.is_visible("Ask for a hint")
+}
+
+test "a hint lapses when another mark changes, or the puzzle does" {
+  tab = open_tab(porch)
+  tab.click("Ask for a hint")
+  click_at(tab, 50.0, 100.0)
+  tab.click("Ask for a hint")
+  choose_wing(tab, "Gallery")
+  expect tab.count(css(".proposal")) == 0
+}
+
+test "a hint finds a mistake, and rubs it out" {
+  tab = open_tab(porch)
+  click_at(tab, 50.0, 100.0)
+  click_at(tab, 200.0, 50.0)
+  tab.click("Ask for a hint")
+  expect said(tab).ends_with("Your mark between B1 and C1 is a mistake. Everything else is right.")
+  tab.click("Rub it out")
+  expect drawn(tab, "wall") == "A1-A2"
+}
+
+test "the minotaur counts the hints, even through a reload, and leads on to the next wing" {
+  tab = open_tab(porch)
+  tab.click("Ask for a hint")
+  tab.click("Mark 1 opening")
+  tab.click("Ask for a hint")
+  tab.reload()
+  solve_porch(tab)
+  expect said(tab).starts_with("Just as I built it!: You mapped the Porch with 2 hints.")
+  tab.click("On to the Courtyard")
+  expect tab.count(css(".blank")) == 24
+}
