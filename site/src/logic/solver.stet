@@ -11,9 +11,9 @@ import ./deduction { Deduction, Evidence }
 type Tactic =
   | dead_ends
   | full_branches
-  | only_ways
   | door_counts
   | walls_passed
+  | only_ways
   | strangers
   | loops
   | last_exits
@@ -24,9 +24,9 @@ fn Tactic.apply(self, seen: Evidence) -> List<Deduction> {
   match self {
     :dead_ends => by_routes.dead_ends(seen)
     :full_branches => by_branches.full_branches(seen)
-    :only_ways => by_steps.only_ways(seen)
     :door_counts => by_rooms.door_counts(seen)
     :walls_passed => by_steps.walls_passed(seen)
+    :only_ways => by_steps.only_ways(seen)
     :strangers => by_rooms.strangers(seen)
     :loops => by_rooms.loops(seen)
     :last_exits => by_rooms.last_exits(seen)

@@ -36,3 +36,9 @@ test "a mistake is named by its two rooms" {
     == "Your mark between A1 and A2 is a mistake. I count 2 more."
   expect call_to_action(advice) == "Rub it out"
 }
+
+test "steps that are one apart are named with their rooms" {
+  move = Move { step: 5, direction: :forward, from: room("B3"), to: room("B2") }
+  expect said(:next_door(move))
+    == "She was in B3 at step 5 and in B2 at step 6, so the way between them is open."
+}

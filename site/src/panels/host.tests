@@ -9,13 +9,14 @@ test "a hint explains itself and lights its rooms, and marks nothing until it's 
   tab = open_tab(porch)
   tab.click("Ask for a hint")
   expect said(tab)
-    == "One step apart: She was in B3 at step 1 and in B2 at step 2, so the way between them is open."
-  expect (drawn(tab, "proposed-open"), drawn(tab, "opening")) == ("B2-B3", "")
-  expect tab.count(css(".dimmed")) == 7
-  expect tab.count(css(".dimmed[data-room=B2], .dimmed[data-room=B3]")) == 0
+    == "An opening for each visit: B2 has 4 visits on its page, so it has 4 openings. "
+      + "To have that many, it needs every side that isn’t walled."
+  expect (drawn(tab, "proposed-open"), drawn(tab, "opening")) == ("B1-B2 A2-B2 B2-C2 B2-B3", "")
+  expect tab.count(css(".dimmed")) == 8
+  expect tab.count(css(".dimmed[data-room=B2]")) == 0
 
-  tab.click("Mark 1 opening")
-  expect (drawn(tab, "proposed-open"), drawn(tab, "opening")) == ("", "B2-B3")
+  tab.click("Mark 4 openings")
+  expect (drawn(tab, "proposed-open"), drawn(tab, "opening")) == ("", "B1-B2 A2-B2 B2-C2 B2-B3")
 }
 
 test "a hint about a gap opens that page, and can be followed by hand" {
@@ -56,7 +57,7 @@ test "a hint finds a mistake, and rubs it out" {
 test "the minotaur counts the hints, even through a reload, and leads on to the next wing" {
   tab = open_tab(porch)
   tab.click("Ask for a hint")
-  tab.click("Mark 1 opening")
+  tab.click("Mark 4 openings")
   tab.click("Ask for a hint")
   tab.reload()
   solve_porch(tab)
