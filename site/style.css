@@ -7,7 +7,7 @@
   --glaze: #1d1410;
   --glaze-light: #2c1f18;
   --clay: #c9743a;
-  --sand: #efc48d;
+  --sand: #f2cb98;
   --paper: #fbf1dc;
   --ink: #2b1c14;
   --faded-ink: #74573f;
@@ -26,7 +26,7 @@ body {
 .page {
   --muted-foreground: #c4ab92;
   --border: #4a3526;
-  max-width: 74rem;
+  max-width: 70rem;
   margin: 0 auto;
   padding: 2.5rem 1.25rem 1rem;
   background: none;
@@ -51,7 +51,7 @@ h1 {
 
 .game {
   display: grid;
-  grid-template-columns: minmax(0, 1fr) 25rem;
+  grid-template-columns: minmax(0, 1fr) 27rem;
   align-items: start;
   gap: 1rem 2rem;
 }
@@ -60,8 +60,8 @@ h1 {
 .play-area {
   display: grid;
   gap: 0.5rem;
-  width: min(100%, max(26rem, 100dvh - 16.5rem));
-  margin: 0 auto;
+  width: min(100%, max(26rem, 100dvh - 14.75rem));
+  margin: 0.5rem auto 0;
 }
 
 .panels {
@@ -70,7 +70,7 @@ h1 {
   padding-top: 0.75rem;
 }
 
-.panels h2 { font-size: 1.2rem; font-weight: 600; letter-spacing: 0; }
+h2 { font: 600 1.3rem / 1.25 var(--serif); letter-spacing: 0; }
 .panels ol { margin: 0; padding: 0; list-style: none; }
 
 .panels header {

@@ -49,6 +49,7 @@ pub view Board() {
   <svg
     id="board"
     viewBox={geometry.view_box(game.plan.grid)}
+    font-size={9 + 3 * game.plan.grid.size / 2}
     role="img"
     aria-label="The maze"
     on.pointerdown={begin(event)}

@@ -1,10 +1,11 @@
-.ground { fill: #dba066; }
+.ground { fill: #c07e44; }
 .tile, .opening { fill: var(--sand); }
+.shut { fill: #dfa86c; }
 .posts { fill: var(--glaze); }
 .stairs { stroke: var(--clay); stroke-width: 4; }
 
 .blank {
-  stroke: #96552a;
+  stroke: #6e3a18;
   stroke-width: 2.5;
   stroke-linecap: round;
   stroke-dasharray: 0 10;
@@ -14,7 +15,6 @@
 
 .legend {
   fill: #c9a37c;
-  font-size: 14px;
   text-anchor: middle;
   dominant-baseline: central;
 }

@@ -10,7 +10,15 @@ pub view Floor(plan: Plan) {
   <rect class="ground" x="-9" y="-9" width={@extent + 18} height={@extent + 18} rx="2"/>
   for edge in plan.edges_marked(:blank) key edge.slot() { <path class="blank" d={along(edge)}/> }
   for room in plan.grid.rooms() key room.slot() {
-    <rect class="tile" transform={in_room(room)} x="-45" y="-45" width="90" height="90"/>
+    <rect
+      class="tile"
+      class.shut={plan.sides_marked(room, :open).is_empty()}
+      transform={in_room(room)}
+      x="-45"
+      y="-45"
+      width="90"
+      height="90"
+    />
   }
   for edge in plan.edges_marked(:open) key edge.slot() {
     <rect class="opening" transform={on_edge(edge)} x="-45" y="-7" width="90" height="14"/>

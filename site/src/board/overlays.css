@@ -13,7 +13,7 @@
   stroke-width: 1.5;
 }
 
-.dimmed { fill: #2a140659; shape-rendering: crispEdges; }
+.dimmed { fill: #3a160047; shape-rendering: crispEdges; }
 
 .proposal {
   fill: var(--sea);
