@@ -8,9 +8,10 @@ import ./panels/itinerary { Itinerary }
 import ./panels/reading { Reading }
 import ./panels/tools { Tools }
 import ./state/game
+import ./state/keys
 
 view Page() {
-  <div class="page dark">
+  <div class="page dark" on.keydown={keys.press(event, keys.anywhere)}>
     <header class="masthead">
       <hgroup>
         <h1>"The Minotaur’s Guest Book"</h1>

@@ -1,5 +1,7 @@
 // The board that the player marks.
+import ../rules/grid { Room, Side }
 import ../state/game
+import ../state/keys
 import ./geometry { Point }
 import ./gesture { Gesture, Spot, spot_at }
 import ./leaves { Leaves }
@@ -50,8 +52,10 @@ pub view Board() {
     id="board"
     viewBox={geometry.view_box(game.plan.grid)}
     font-size={9 + 3 * game.plan.grid.size / 2}
-    role="img"
-    aria-label="The maze"
+    role="application"
+    aria-label="The maze. Choose a room with the arrows, and mark its sides with W, A, S and D."
+    tabindex="0"
+    on.keydown={keys.press(event, keys.on_board)}
     on.pointerdown={begin(event)}
     on.pointermove={follow(event)}
     on.pointerup={finish(event)}
@@ -71,6 +75,14 @@ pub view Board() {
       <path class="hovered" d={geometry.along(edge)}/>
     }
   </svg>
+  <p class="sr-only" id="spoken" aria-live="polite">{spoken(game.chosen)}</p>
+}
+
+fn spoken(room: Room) -> Text {
+  entries = game.book.page(room).map(entry => entry.map(step => "{step}") else "a blot")
+  page = if entries.is_empty() { "no page" } else { entries.join(", ") }
+  sides = Side.all.map(side => "{side.name} is {game.plan.mark(room.edge(side)).noun}")
+  "{room.name()}: {page}; {sides.join(", ")}."
 }
 
 fn point_of(event: PointerEvent) -> Point {
