@@ -2,6 +2,7 @@ import widgets/dialog
 import widgets/tabs
 import widgets/tooltips
 import ./board/board { Board }
+import ./finale/replay { Replay }
 import ./panels/choosers { Mornings, Wings }
 import ./panels/host { Host }
 import ./panels/itinerary { Itinerary }
@@ -11,6 +12,8 @@ import ./state/game
 import ./state/keys
 
 view Page() {
+  live puzzle_name = "{game.day} {game.wing.name}"
+
   <div class="page dark" on.keydown={keys.press(event, keys.anywhere)}>
     <header class="masthead">
       <hgroup>
@@ -23,7 +26,7 @@ view Page() {
       <Wings/>
       <tabs.Panel id="wings" class="game">
         <div class="play-area">
-          <Board key="{game.day} {game.wing.name}"/>
+          if game.is_solved { <Replay key={@puzzle_name}/> } else { <Board key={@puzzle_name}/> }
           <Tools/>
         </div>
         <div class="panels">

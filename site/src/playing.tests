@@ -39,7 +39,7 @@ pub fn drawn(tab: BrowserTab, class: Str) -> Text {
   for edge in floor.inner_edges() {
     other = floor.across(edge) else continue
     places = "[d='{along(edge)}'], [transform='{on_edge(edge)}'], [transform='{on_edge(other)}']"
-    if tab.count(css("#board .{class}:is({places})")) > 0 {
+    if tab.count(css("main .{class}:is({places})")) > 0 {
       names.push("{edge.room.name()}-{other.room.name()}")
     }
   }

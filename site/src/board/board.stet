@@ -51,7 +51,7 @@ pub view Board() {
   <svg
     id="board"
     viewBox={geometry.view_box(game.plan.grid)}
-    font-size={9 + 3 * game.plan.grid.size / 2}
+    font-size={geometry.legend_size(game.plan.grid)}
     role="application"
     aria-label="The maze. Choose a room with the arrows, and mark its sides with W, A, S and D."
     tabindex="0"

@@ -26,6 +26,9 @@ pub fn view_box(floor: Grid) -> Text {
   "{-margin} {-margin} {width(floor)} {width(floor) - margin + bottom_margin}"
 }
 
+// A larger maze is drawn smaller, so its letters and numbers have to grow.
+pub fn legend_size(floor: Grid) -> Int { 9 + 3 * floor.size / 2 }
+
 pub fn center(room: Room) -> Point {
   Point { x: (F64(room.column) + 0.5) * room_width, y: (F64(room.row) + 0.5) * room_width }
 }

@@ -1,18 +1,12 @@
 // The buttons under the board.
 import icons { Icon }
 import widgets/dialog
+import ../finale/replay { Controls }
 import ../state/game
 
 pub view Tools() {
-  live size = game.wing.size
-  live walls = game.plan.edges_marked(:wall).size
-  live openings = game.plan.edges_marked(:open).size
-
   <div class="row tools">
-    <p class="tally muted">
-      <span><b>"{@walls}"</b>" of {(@size - 1) * (@size - 1)} walls"</span>
-      <span><b>"{@openings}"</b>" of {@size * @size - 1} openings"</span>
-    </p>
+    if game.is_solved { <Controls/> } else { <Tally/> }
     <button
       class="ghost icon end"
       aria-label="Undo"
@@ -43,7 +37,18 @@ pub view Tools() {
   </div>
 }
 
-pub fn start_over() {
+view Tally() {
+  live size = game.wing.size
+  live walls = game.plan.edges_marked(:wall).size
+  live openings = game.plan.edges_marked(:open).size
+
+  <p class="tally muted">
+    <span><b>"{@walls}"</b>" of {(@size - 1) * (@size - 1)} walls"</span>
+    <span><b>"{@openings}"</b>" of {@size * @size - 1} openings"</span>
+  </p>
+}
+
+fn start_over() {
   if await dialog.confirm("Rub out all your marks?", accept: "Rub them out", is_destructive: true) {
     game.change_plan(game.blank_plan)
   }

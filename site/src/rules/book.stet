@@ -19,7 +19,7 @@ pub type Branch {
 // Every room begins with a clean page.
 pub fn Book.new(take walk: Tour) -> Book {
   var visits = List.filled(room_slots, List<Int>())
-  for at, door in walk.doors { visits[door.room.slot()].push(at + 1) }
+  for room in walk.maze.grid.rooms() { visits[room.slot()] = walk.visits(room) }
 
   blots = List.filled(walk.doors.size, false)
   Book { tour: walk, visits, has_pages: List.filled(room_slots, true), blots }

@@ -53,6 +53,15 @@ pub fn Tour.room_at(self, step: Int) -> Room {
   @doors[step - 1].room
 }
 
+pub fn Tour.visits(self, room: Room) -> List<Int> {
+  var steps = List<Int>()
+  for at, door in @doors {
+    if door.room == room { steps.push(at + 1) }
+  }
+
+  steps
+}
+
 // She goes through each opening exactly once from each side, and never through a wall.
 pub proof fn crosses_each_opening_twice(tour: Tour, edge: Edge, other_side: Edge) {
   require tour.maze.grid.has(edge.room) and tour.maze.grid.across(edge) == other_side

@@ -83,6 +83,7 @@ pub fn open(new_day: Date, new_wing: Wing) {
 pub fn choose(room: Room) { @last_chosen = room }
 
 pub fn mark(edge: Edge, new_mark: Mark) {
+  if @is_solved { return }
   var marked = copy @plan
   marked.set(edge, new_mark)
   change_plan(marked)

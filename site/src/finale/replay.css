@@ -1,0 +1,18 @@
+#replay { display: block; width: 100%; }
+
+.sandal { fill: #5c3317; }
+.arms { stroke: #a5582b; stroke-width: 5; stroke-linecap: round; }
+.cloak { fill: var(--sea); stroke: var(--glaze); }
+.brim { fill: var(--paper); stroke: var(--glaze); }
+.crown { fill: var(--gold); stroke: var(--thread); stroke-width: 2; }
+
+.controls {
+  display: flex;
+  flex: 1 1 18rem;
+  align-items: center;
+  gap: 0.75rem;
+}
+
+button { min-width: 6rem; }
+input { flex: 1; width: 0; }
+.position { min-width: 5.25rem; font-variant-numeric: tabular-nums; }

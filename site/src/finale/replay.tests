@@ -1,0 +1,72 @@
+import test_tabs { BrowserTab, css, open_tab, wait }
+import ../playing { choose_wing, drag_through, drawn, porch, solve_porch }
+
+with test_tabs
+
+fn position(tab: BrowserTab) -> Text { tab.texts(css(".position"))[0] }
+
+fn solved_porch() -> BrowserTab {
+  tab = open_tab(porch)
+  tab.set_frame_rate(10)
+  solve_porch(tab)
+  tab
+}
+
+test "solving plays the tour to its end, and it can be played again and paused" {
+  tab = solved_porch()
+  expect position(tab) == "Step 1, B3"
+  wait(15s)
+  expect position(tab) == "Step 17, B3"
+  expect tab.attribute(css(".visitor"), "transform") == "translate(188 324) rotate(90)"
+
+  // At 165 units a second, she's in A3 from just after 1 second until about 2.5.
+  tab.click("Replay")
+  wait(2s)
+  tab.click("Pause")
+  wait(3s)
+  expect position(tab) == "Step 4, A3"
+}
+
+test "the slider goes through the whole tour" {
+  tab = solved_porch()
+  for at, room in reverse "B3 B2 A2 A3 A2 B2 B1 A1 B1 C1 B1 B2 C2 C3 C2 B2 B3".words().list() {
+    tab.type("Step", "{at + 1}")
+    expect position(tab) == "Step {at + 1}, {room}"
+  }
+
+  // Halfway through step 9 she's heading east, with her hand on B1's north wall.
+  tab.type("Step", "9")
+  expect tab.attribute(css(".visitor"), "transform") == "translate(150 12) rotate(0)"
+  expect (tab.attribute(css(".thread"), "d") else "").ends_with("L 150 12")
+  expect tab.texts(css(".penciled[data-room=B1] text")) == ["7", "9"]
+}
+
+test "the openings alone solve a maze, and its walls are then drawn" {
+  tab = open_tab(porch)
+  drag_through(tab, [(150.0, 250.0), (150.0, 50.0), (50.0, 50.0), (250.0, 50.0)])
+  drag_through(tab, [(50.0, 250.0), (50.0, 150.0), (250.0, 150.0), (250.0, 250.0)])
+  expect tab.is_visible("Pause") and drawn(tab, "wall") == "A1-A2 C1-C2 A3-B3 B3-C3"
+}
+
+test "a finished maze ignores the marking keys, and Undo reopens it" {
+  tab = solved_porch()
+  tab.press("w")
+  expect tab.is_visible("Pause")
+  tab.click("Undo")
+  expect tab.is_visible("Ask for a hint") and drawn(tab, "wall") == "A1-A2 C1-C2 A3-B3"
+}
+
+test "leaving in the middle of a replay and coming back starts it afresh" {
+  tab = solved_porch()
+  wait(5s)
+  choose_wing(tab, "Gallery")
+  choose_wing(tab, "Porch")
+  expect position(tab) == "Step 1, B3" and tab.is_visible("Pause")
+}
+
+test "with reduced motion, the tour waits to be played" {
+  tab = open_tab(porch)
+  tab.set_reduced_motion(true)
+  solve_porch(tab)
+  expect position(tab) == "Step 17, B3" and tab.is_visible("Replay")
+}
