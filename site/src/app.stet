@@ -2,6 +2,7 @@ import widgets/dialog
 import widgets/tabs
 import widgets/tooltips
 import ./board/board { Board }
+import ./finale/remarks { Remarks }
 import ./finale/replay { Replay }
 import ./panels/choosers { Mornings, Wings }
 import ./panels/host { Host }
@@ -31,8 +32,12 @@ view Page() {
         </div>
         <div class="panels">
           <Host/>
-          <Reading room={game.chosen} book={game.book} known={game.thread}/>
-          <Itinerary/>
+          if game.is_solved {
+            <Remarks/>
+          } else {
+            <Reading room={game.chosen} book={game.book} known={game.thread}/>
+            <Itinerary/>
+          }
         </div>
       </tabs.Panel>
     </main>

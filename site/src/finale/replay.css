@@ -1,5 +1,10 @@
 #replay { display: block; width: 100%; }
 
+.display { opacity: 0.3; transition: opacity 400ms; }
+.display circle { fill: transparent; transition: fill 400ms; }
+.display.seen { opacity: 1; }
+.display.seen circle { fill: #e29a5a; }
+
 .sandal { fill: #5c3317; }
 .arms { stroke: #a5582b; stroke-width: 5; stroke-linecap: round; }
 .cloak { fill: var(--sea); stroke: var(--glaze); }

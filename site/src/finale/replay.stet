@@ -7,6 +7,7 @@ import ../board/workings { Penciled }
 import ../rules/plan { Plan }
 import ../state/game
 import ../state/playback
+import ./figures { Figure }
 
 pub view Replay() {
   live walk = game.puzzle.tour
@@ -25,7 +26,18 @@ pub view Replay() {
     <Gate gate={@walk.maze.gate}/>
     <Walls plan={@plan}/>
     for room in @plan.grid.rooms() key room.slot() {
+      if playback.displays.any(it => it.room == room) { continue }
       <Penciled room={room} steps={@walk.visits(room).filter(step => step <= playback.step)}/>
+    }
+    for display in playback.displays {
+      <g
+        class="display"
+        class.seen={display.step <= playback.step}
+        transform={geometry.in_room(display.room)}
+      >
+        <circle r="33"/>
+        <g transform="scale(0.88)"><Figure exhibit={display.exhibit}/></g>
+      </g>
     }
     <path class="thread" d={strands.rounded(playback.track.up_to(playback.distance))}/>
     <Visitor/>

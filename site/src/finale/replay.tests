@@ -70,3 +70,15 @@ test "with reduced motion, the tour waits to be played" {
   solve_porch(tab)
   expect position(tab) == "Step 17, B3" and tab.is_visible("Replay")
 }
+
+test "each dead end has its own exhibit, and she remarks on it when she gets there" {
+  tab = solved_porch()
+  expect tab.is_visible("0 of 4 exhibits") and tab.count(css(".display")) == 4
+  tab.type("Step", "4")
+  expect tab.texts(css(".remarks small")) == ["Step 4, A3"]
+  expect tab.attribute(css(".display.seen"), "transform") == "translate(50 250)"
+  tab.type("Step", "17")
+  expect tab.texts(css(".remarks small"))
+    == ["Step 14, C3", "Step 10, C1", "Step 8, A1", "Step 4, A3"]
+  expect Set.of(tab.texts(css(".remarks b"))).size == 4
+}

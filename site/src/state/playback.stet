@@ -1,11 +1,17 @@
 // How far the replay of a finished maze has got.
+import ../finale/exhibits
 import ../finale/track { Track }
+import ../logic/puzzle { Wing, seed_of }
 import ./game
 
 pub var distance = 0.0
 pub var is_playing = false
 
 pub live track = Track(game.puzzle.tour)
+
+pub live displays =
+  exhibits.arrange(game.puzzle.tour, seed_of(game.day) * Wing.all.size + Int(game.wing))
+
 pub live step = @track.step_at(@distance)
 pub live has_ended = @distance >= @track.length()
 
