@@ -5,6 +5,7 @@ import ./board/board { Board }
 import ./finale/remarks { Remarks }
 import ./finale/replay { Replay }
 import ./panels/choosers { Mornings, Wings }
+import ./panels/help { Help }
 import ./panels/host { Host }
 import ./panels/itinerary { Itinerary }
 import ./panels/reading { Reading }
@@ -22,6 +23,7 @@ view Page() {
         <p>"She kept her left hand on the wall. Where were the walls?"</p>
       </hgroup>
       <Mornings/>
+      <Help/>
     </header>
     <main>
       <Wings/>

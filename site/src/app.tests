@@ -52,3 +52,17 @@ test "the player's own midnight offers a new maze, and leaves the old one open" 
   tab.click("Next morning")
   expect tab.is_visible("March 1, 2027")
 }
+
+test "the rules show a worked example, and keys pressed there don't mark the maze" {
+  tab = open_tab(porch)
+  tab.click("How to play")
+  steps =
+    tab.texts(css("figure:last-child :is(.leaf, .penciled) text")).filter_map(it => it.to_int())
+  expect steps.sorted() == List.filled_by(17, i => i + 1)
+  expect tab.texts(css("figure:last-child [data-room=B2] text")) == ["7", "11"]
+  expect tab.texts(css("figure:last-child :is([data-room=A1], [data-room=B1]) text"))
+    == ["9", "8", "10"]
+  tab.press("w")
+  tab.click("Close")
+  expect tab.count(css(".wall")) == 0
+}

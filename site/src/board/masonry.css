@@ -13,6 +13,9 @@
 
 .wall, .outer-wall { stroke: var(--glaze); stroke-width: 12; }
 
+/* This keeps seams from showing where the walls meet the posts. */
+.wall, .outer-wall, .posts { shape-rendering: crispEdges; }
+
 .legend {
   fill: #c9a37c;
   text-anchor: middle;

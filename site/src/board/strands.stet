@@ -48,6 +48,9 @@ pub fn known_part(known: Thread, plan: Plan, step: Int) -> List<Point>? {
 pub fn rounded(points: [Point]) -> Text {
   var path = "M {points[0].text()}"
   for i in 1..points.size - 1 {
+    is_straight = points[i - 1].x == points[i + 1].x or points[i - 1].y == points[i + 1].y
+    if is_straight { continue }
+
     (before, after) = (points[i].toward(points[i - 1], bend), points[i].toward(points[i + 1], bend))
     path.add(" L {before.text()} Q {points[i].text()} {after.text()}")
   }

@@ -15,8 +15,7 @@ test "the thread runs round a dead end, and pencils in its step" {
 
   // She goes down A3's east side, which is on her left, and comes back up its west side.
   expect tab.attribute(css(".thread[data-step='4']"), "d")
-    == "M 88 200 L 88 202 Q 88 212 88 222"
-      + " L 88 278 Q 88 288 78 288 L 22 288 Q 12 288 12 278 L 12 222 Q 12 212 12 202 L 12 200"
+    == "M 88 200 L 88 278 Q 88 288 78 288 L 22 288 Q 12 288 12 278 L 12 200"
 }
 
 test "the thread snags on an opening that the book rules out, until it's rubbed out" {

@@ -5,15 +5,9 @@
 .display.seen { opacity: 1; }
 .display.seen circle { fill: #e29a5a; }
 
-.sandal { fill: #5c3317; }
-.arms { stroke: #a5582b; stroke-width: 5; stroke-linecap: round; }
-.cloak { fill: var(--sea); stroke: var(--glaze); }
-.brim { fill: var(--paper); stroke: var(--glaze); }
-.crown { fill: var(--gold); stroke: var(--thread); stroke-width: 2; }
-
 .controls {
   display: flex;
-  flex: 1 1 18rem;
+  flex: 1 1 16rem;
   align-items: center;
   gap: 0.75rem;
 }

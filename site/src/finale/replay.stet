@@ -8,6 +8,7 @@ import ../rules/plan { Plan }
 import ../state/game
 import ../state/playback
 import ./figures { Figure }
+import ./visitor { Visitor }
 
 pub view Replay() {
   live walk = game.puzzle.tour
@@ -40,24 +41,8 @@ pub view Replay() {
       </g>
     }
     <path class="thread" d={strands.rounded(playback.track.up_to(playback.distance))}/>
-    <Visitor/>
+    <Visitor track={playback.track} distance={playback.distance}/>
   </svg>
-}
-
-// She's seen from above, in a straw hat. She's drawn facing east, with her left hand at the origin.
-view Visitor() {
-  live hand = playback.track.point_at(playback.distance)
-  live heading = playback.track.heading_at(playback.distance)
-  live stride = 9.0 * (playback.distance / 14.0).sin()
-
-  <g class="visitor" transform="translate({@hand.text()}) rotate({@heading.to_fixed(0)})">
-    <ellipse class="sandal" cx={3.0 + @stride} cy="16" rx="6" ry="3"/>
-    <ellipse class="sandal" cx={3.0 - @stride} cy="26" rx="6" ry="3"/>
-    <path class="arms" d="M -1 9 L 2 -3 M -1 33 L {@stride} 38"/>
-    <path class="cloak" d="M 0 5 C 10 8 10 34 0 37 C -12 37 -21 31 -20 21 C -21 11 -12 5 0 5 Z"/>
-    <circle class="brim" cx="1" cy="21" r="11"/>
-    <circle class="crown" cx="1" cy="21" r="5"/>
-  </g>
 }
 
 pub view Controls() {

@@ -17,7 +17,7 @@ test "solving plays the tour to its end, and it can be played again and paused" 
   expect position(tab) == "Step 1, B3"
   wait(15s)
   expect position(tab) == "Step 17, B3"
-  expect tab.attribute(css(".visitor"), "transform") == "translate(188 324) rotate(90)"
+  expect tab.attribute(css(".visitor"), "transform") == "translate(166 319)"
 
   // At 165 units a second, she's in A3 from just after 1 second until about 2.5.
   tab.click("Replay")
@@ -36,7 +36,8 @@ test "the slider goes through the whole tour" {
 
   // Halfway through step 9 she's heading east, with her hand on B1's north wall.
   tab.type("Step", "9")
-  expect tab.attribute(css(".visitor"), "transform") == "translate(150 12) rotate(0)"
+  expect tab.attribute(css(".visitor"), "transform") == "translate(150 29)"
+  expect tab.attribute(css(".left-arm"), "d") == "M 0 0 L 0 -17"
   expect (tab.attribute(css(".thread"), "d") else "").ends_with("L 150 12")
   expect tab.texts(css(".penciled[data-room=B1] text")) == ["7", "9"]
 }

@@ -47,10 +47,10 @@ pub fn Track.point_at(self, distance: F64) -> Point {
   passed.point.toward(@waypoints[next].point, distance - passed.distance)
 }
 
-// The way that she faces, in degrees clockwise from east.
+// The way that she faces, in radians clockwise from east.
 pub fn Track.heading_at(self, distance: F64) -> F64 {
   (behind, ahead) = (@point_at(distance - turning_span), @point_at(distance + turning_span))
-  (ahead.y - behind.y).atan2(ahead.x - behind.x).to_degrees()
+  (ahead.y - behind.y).atan2(ahead.x - behind.x)
 }
 
 pub fn Track.up_to(self, distance: F64) -> List<Point> {

@@ -7,33 +7,35 @@ import ../state/game
 pub view Tools() {
   <div class="row tools">
     if game.is_solved { <Controls/> } else { <Tally/> }
-    <button
-      class="ghost icon end"
-      aria-label="Undo"
-      data-tip="Undo"
-      disabled={not game.can_undo}
-      on.click={game.undo_change()}
-    >
-      <Icon name={icons.undo_2}/>
-    </button>
-    <button
-      class="ghost icon"
-      aria-label="Redo"
-      data-tip="Redo"
-      disabled={not game.can_redo}
-      on.click={game.redo_change()}
-    >
-      <Icon name={icons.redo_2}/>
-    </button>
-    <button
-      class="ghost icon"
-      aria-label="Start over"
-      data-tip="Start over"
-      disabled={game.plan == game.blank_plan}
-      on.click={await start_over()}
-    >
-      <Icon name={icons.eraser}/>
-    </button>
+    <div class="row end">
+      <button
+        class="ghost icon"
+        aria-label="Undo"
+        data-tip="Undo"
+        disabled={not game.can_undo}
+        on.click={game.undo_change()}
+      >
+        <Icon name={icons.undo_2}/>
+      </button>
+      <button
+        class="ghost icon"
+        aria-label="Redo"
+        data-tip="Redo"
+        disabled={not game.can_redo}
+        on.click={game.redo_change()}
+      >
+        <Icon name={icons.redo_2}/>
+      </button>
+      <button
+        class="ghost icon"
+        aria-label="Start over"
+        data-tip="Start over"
+        disabled={game.plan == game.blank_plan}
+        on.click={await start_over()}
+      >
+        <Icon name={icons.eraser}/>
+      </button>
+    </div>
   </div>
 }
 

@@ -1,0 +1,99 @@
+// The rules, with a worked example that's drawn by the board's own views.
+import icons { Icon }
+import time { Date }
+import widgets/dialog
+import widgets/shortcuts
+import ../board/geometry
+import ../board/leaves { Leaves }
+import ../board/masonry { Floor, Gate, Walls }
+import ../board/workings { Workings }
+import ../logic/puzzle { Puzzle }
+import ../rules/book { Book }
+import ../rules/plan { Plan }
+import ../rules/thread { Thread }
+import ../state/keys
+
+pub view Help() {
+  var is_open = false
+
+  <button on.click={@is_open = true}><Icon name={icons.book_open}/>"How to play"</button>
+  if @is_open {
+    <dialog.Dialog class="help" aria-label="The rules" on.close={@is_open = false}>
+      <header>
+        <h2>"House rules"</h2>
+        <button class="ghost icon" aria-label="Close" on.click={@is_open = false}>
+          <Icon name={icons.x}/>
+        </button>
+      </header>
+      <Rules/>
+      <Marking/>
+    </dialog.Dialog>
+  }
+}
+
+view Rules() {
+  live example = Puzzle(Date { year: 2000, month: 1, day: 1 }, :porch)
+
+  <p>
+    "The maze has no loops and no sealed rooms. A visitor comes in by the gate and keeps her left hand "
+    "on the wall, so she sees every room and crosses each opening twice. The gate’s room is step 1, "
+    "and each move to another room is one step more. Only one maze fits the pages."
+  </p>
+  <div class="examples">
+    <Example
+      book={@example.book}
+      plan={Plan(@example.book.grid(), @example.book.gate())}
+      caption="What the book says"
+    />
+    <Example book={@example.book} plan={Plan.of(@example.tour.maze)} caption="Where her hand went"/>
+  </div>
+  <ul>
+    <li>
+      <b>"Count the visits. "</b>
+      "A page lists every visit to its room, and there’s one for each opening."
+    </li>
+    <li>
+      <b>"Halve the gap. "</b>
+      "Between one visit and the next she explored a side branch, at two steps a room. "
+      "So the 7 and 11 in B2 mean a branch of two rooms, which turn out to be B1 and A1."
+    </li>
+    <li>
+      <b>"Left comes first. "</b>
+      "She turns left if she can, or else goes straight on, or right, or back."
+    </li>
+    <li>
+      <b>"Beware of blots. "</b>"Each hides one visit, so the gap across it isn’t a single branch."
+    </li>
+  </ul>
+}
+
+view Example(book: Book, plan: Plan, caption: Str) {
+  <figure>
+    <svg
+      viewBox={geometry.view_box(plan.grid)}
+      font-size="17"
+      role="img"
+      aria-label="A maze of nine rooms"
+    >
+      <Floor plan={plan}/>
+      <Gate gate={book.gate()}/>
+      <Leaves book={book}/>
+      <Walls plan={plan}/>
+      <Workings known={Thread(book, plan)} book={book} plan={plan}/>
+    </svg>
+    <figcaption>{caption}</figcaption>
+  </figure>
+}
+
+view Marking() {
+  <h2>"Marking the maze"</h2>
+  <p>
+    "Click between two rooms for a wall, again for an opening, and again to clear it. Drag through "
+    "rooms to open a path, or from corner to corner to build a wall. Click a room to read its page. "
+    "You win when you’ve marked all the walls or all the openings, with no mistakes."
+  </p>
+  <details>
+    <summary>"Keyboard"</summary>
+    <shortcuts.Sheet commands={keys.on_board + keys.anywhere}/>
+  </details>
+}
