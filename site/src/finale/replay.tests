@@ -49,10 +49,11 @@ test "the openings alone solve a maze, and its walls are then drawn" {
   expect tab.is_visible("Pause") and drawn(tab, "wall") == "A1-A2 C1-C2 A3-B3 B3-C3"
 }
 
-test "a finished maze ignores the marking keys, and Undo reopens it" {
+test "a finished maze ignores the keys for marks and hints, and Undo reopens it" {
   tab = solved_porch()
   tab.press("w")
-  expect tab.is_visible("Pause")
+  tab.press("h")
+  expect tab.is_visible("Pause") and tab.has_text(css(".speech"), "without a single hint")
   tab.click("Undo")
   expect tab.is_visible("Ask for a hint") and drawn(tab, "wall") == "A1-A2 C1-C2 A3-B3"
 }

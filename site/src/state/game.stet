@@ -117,6 +117,7 @@ pub fn use_hint() {
 }
 
 fn ask_for_hint() {
+  if @is_solved { return }
   advice = hint_for(@puzzle, @plan) else return
   if advice is :next(step) and step.reason.branch() is some(branch) { choose(branch.room) }
   @asked = Asked { advice, plan: @plan }
