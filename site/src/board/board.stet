@@ -40,6 +40,7 @@ pub view Board() {
   }
 
   fn finish(event: PointerEvent) {
+    if @press?.pointer != event.id { return }
     held = @press.take() else return
     match held.gesture.tapped(point_of(event)) {
       some(:edge(edge)) => game.cycle(edge)

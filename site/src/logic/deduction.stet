@@ -23,10 +23,14 @@ pub type Reason =
   | branch_shapes(Branch, List<List<Room>>)
   | routes(Sighting, Sighting, List<List<Room>>)
 
-pub fn Reason.branch(self) -> Branch? {
+// The room that the reasoning starts from.
+pub fn Reason.room(self) -> Room {
   match self {
-    :branch_full(branch, _) | :branch_border(branch, _) | :branch_shapes(branch, _) => branch
-    else => none
+    :next_door(move) | :only_way(move) | :passed_by(move, _) => move.from
+    :doors_found(room) | :doors_needed(room) | :strangers(room, _) | :would_loop(room, _) => room
+    :would_seal(rooms) => rooms[0]
+    :branch_full(branch, _) | :branch_border(branch, _) | :branch_shapes(branch, _) => branch.room
+    :routes(from, _, _) => from.room
   }
 }
 

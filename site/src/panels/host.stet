@@ -41,6 +41,13 @@ fn small_talk() -> Explanation {
     }
   }
 
+  if game.plan.is_full() {
+    return Explanation {
+      title: "A fine try, but not my maze",
+      text: "That’s enough marks to finish, so at least one is wrong. Walk her tour again, or ask me.",
+    }
+  }
+
   if game.plan == game.blank_plan {
     return Explanation {
       title: "Welcome. I rebuilt at dawn.",

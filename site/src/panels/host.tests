@@ -65,3 +65,14 @@ test "the minotaur counts the hints, even through a reload, and leads on to the 
   tab.click("On to the Courtyard")
   expect tab.count(css(".blank")) == 24
 }
+
+test "the minotaur says so when the thread snags, or enough walls are marked but one is wrong" {
+  tab = open_tab(porch)
+  drag_through(tab, [(150.0, 250.0), (50.0, 250.0)])
+  expect tab.is_visible("The thread has snagged")
+  tab.click("Undo")
+  drag_through(tab, [(0.0, 100.0), (300.0, 100.0)])
+  expect tab.is_visible("Take your time")
+  click_at(tab, 100.0, 250.0)
+  expect tab.is_visible("A fine try, but not my maze")
+}

@@ -40,13 +40,12 @@ pub view Tools() {
 }
 
 view Tally() {
-  live size = game.wing.size
   live walls = game.plan.edges_marked(:wall).size
   live openings = game.plan.edges_marked(:open).size
 
   <p class="tally muted">
-    <span><b>"{@walls}"</b>" of {(@size - 1) * (@size - 1)} walls"</span>
-    <span><b>"{@openings}"</b>" of {@size * @size - 1} openings"</span>
+    <span><b>"{@walls}"</b>" of {game.plan.grid.wall_count()} walls"</span>
+    <span><b>"{@openings}"</b>" of {game.plan.grid.opening_count()} openings"</span>
   </p>
 }
 

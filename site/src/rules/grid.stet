@@ -69,6 +69,11 @@ pub fn Grid.across(self, edge: Edge) -> Edge? {
   room.edge(edge.side.opposite())
 }
 
+// Every maze on a grid has the same number of openings between its rooms, and so of walls too.
+pub fn Grid.opening_count(self) -> Int { @size * @size - 1 }
+
+pub fn Grid.wall_count(self) -> Int { (@size - 1) * (@size - 1) }
+
 // Lists the rooms in reading order.
 pub fn Grid.rooms(self) -> List<Room> {
   List.filled_by(@size * @size, i => Room { column: i % @size, row: i / @size })

@@ -66,6 +66,12 @@ pub fn Plan.solves(self, maze: Maze) -> Bool {
     and (blanks.all(edge => maze.is_open(edge)) or blanks.all(edge => not maze.is_open(edge)))
 }
 
+// Whether there are enough marks to solve a maze, if they were all true.
+pub fn Plan.is_full(self) -> Bool {
+  @edges_marked(:wall).size >= @grid.wall_count()
+    or @edges_marked(:open).size >= @grid.opening_count()
+}
+
 // Lists the rooms that can be reached from `starts`. `can_pass` is given an edge's mark and the
 // room beyond it.
 pub fn Plan.spread(self, starts: [Room], can_pass: fn(Mark, Room) -> Bool) -> List<Room> {

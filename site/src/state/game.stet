@@ -119,7 +119,7 @@ pub fn use_hint() {
 fn ask_for_hint() {
   if @is_solved { return }
   advice = hint_for(@puzzle, @plan) else return
-  if advice is :next(step) and step.reason.branch() is some(branch) { choose(branch.room) }
+  if advice is :next(step) { choose(step.reason.room()) }
   @asked = Asked { advice, plan: @plan }
   save(Work { ..@work, hints: @work.hints + 1 })
 }
