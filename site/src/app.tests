@@ -1,5 +1,5 @@
 import test_tabs { css, open_blank_tab, open_tab, wait }
-import ./playing { page_in, porch }
+import ./playing { page_in, porch, solve_porch }
 
 with test_tabs
 
@@ -65,4 +65,24 @@ test "the rules show a worked example, and keys pressed there don't mark the maz
   tab.press("w")
   tab.click("Close")
   expect tab.count(css(".wall")) == 0
+}
+
+test "the page fits a small phone, before and after it's solved" {
+  tab = open_tab(porch)
+  tab.resize(340, 700)
+  expect not tab.overflows_horizontally(css("html"))
+  solve_porch(tab)
+  expect tab.is_visible("Pause") and not tab.overflows_horizontally(css("html"))
+}
+
+test "random clicks, keys and reloads never break the page" {
+  set_time_limit(120s)
+  tab = open_tab(porch)
+  tab.run_random_steps(80)
+  expect tab.count(css("#board, #replay")) == 1
+}
+
+test "the first and last dates open, and can't be stepped past" {
+  expect open_tab("/?day=0000-01-01&wing=porch").is_disabled("Previous morning")
+  expect open_tab("/?day=9999-12-31&wing=porch").is_disabled("Next morning")
 }
