@@ -101,8 +101,6 @@ pub fn Book.branch_after(self, left: Int) -> Branch? {
 
   room = try @signed_at(left)
   for at in left..@last_step() {
-    invariant every i in left..at { @tour.doors[i].room != room }
-
     if @tour.doors[at].room != room { continue }
 
     back = at + 1

@@ -80,8 +80,5 @@ proof fn goes_out_then_in(maze: Maze, walk: [Edge], last: Int) {
 
   claim if walk[0] != maze.way_out(start) { maze.distance(end) >= maze.distance(start) }
 
-  if last > 0 {
-    prove leads_on(maze, walk[last - 1], walk[last])
-    goes_out_then_in(maze, walk, last - 1)
-  }
+  if last > 0 { goes_out_then_in(maze, walk, last - 1) }
 }

@@ -69,6 +69,7 @@ pub proof fn crosses_each_opening_twice(tour: Tour, edge: Edge, other_side: Edge
   times = if tour.maze.is_open(edge) { 1 } else { 0 }
   claim tour.doors.count_of(edge) == times and tour.doors.count_of(other_side) == times
 
+  // The same argument holds from each side.
   counts_crossings(tour, edge)
   counts_crossings(tour, other_side)
 }

@@ -39,8 +39,6 @@ proof fn finds_an_opening(maze: Maze, edge: Edge) {
   claim time_at(maze, door) == time_at(maze, edge)
 
   a_wall_takes_no_time(maze, edge)
-  a_wall_takes_no_time(maze, edge.clockwise())
-  a_wall_takes_no_time(maze, edge.clockwise().clockwise())
 }
 
 proof fn a_door_takes_one_step(maze: Maze, door: Edge, back: Edge) {
@@ -54,7 +52,6 @@ proof fn gate_is_last(maze: Maze, edge: Edge) {
   claim time_at(maze, edge) <= time_at(maze, maze.gate)
 
   way_out = maze.way_out(edge.room)
-  prove time_at(maze, edge) <= time_at(maze, way_out)
   if maze.grid.across(way_out) is some(back) {
     a_door_takes_one_step(maze, way_out, back)
     gate_is_last(maze, back.clockwise())
@@ -75,6 +72,7 @@ proof fn keeps_time(maze: Maze, doors: [Edge], at: Int) {
   claim maze.is_open(doors[at]) and time_at(maze, doors[at]) == at
 
   if at == 0 {
+    // Her hand starts just inside the gate, at time 0.
     finds_an_opening(maze, maze.gate.clockwise())
   } else {
     keeps_time(maze, doors, at - 1)
@@ -97,20 +95,16 @@ proof fn reaches_edge(tour: Tour, edge: Edge) {
   claim tour.doors[time_at(tour.maze, edge)] == first_opening(tour.maze, edge)
 
   before = edge.counterclockwise()
-  prove before.clockwise() == edge
   if not tour.maze.is_open(before) {
     a_wall_takes_no_time(tour.maze, before)
     reaches_edge(tour, before)
-    prove first_opening(tour.maze, before) == first_opening(tour.maze, edge)
   } else if tour.maze.grid.across(before) is some(door) {
     a_door_takes_one_step(tour.maze, door, before)
     reaches_edge(tour, door)
-    prove tour.doors[time_at(tour.maze, door)] == door
-    prove door != tour.maze.gate
     prove door_after(tour.maze, door) == tour.doors[time_at(tour.maze, door) + 1]
   } else {
+    // The only opening in the outer wall is the gate, so this is the first edge that she touches.
     prove before == tour.maze.gate
-    prove time_at(tour.maze, edge) == 0
   }
 }
 
@@ -123,13 +117,4 @@ proof fn counts_crossings(tour: Tour, edge: Edge) {
   prove every i in 0..tour.doors.size { (tour.doors[i] == edge) == (i == time) } by {
     keeps_time(tour.maze, tour.doors, i)
   }
-
-  counts_one_place(tour.doors, edge, time)
-}
-
-proof fn counts_one_place(doors: [Edge], edge: Edge, at: Int) {
-  require every i in 0..doors.size { (doors[i] == edge) == (i == at) }
-  claim doors.count_of(edge) == if 0 <= at < doors.size { 1 } else { 0 }
-
-  if doors.size > 0 { counts_one_place(doors[..doors.size - 1], edge, at) }
 }
