@@ -53,6 +53,14 @@ pub fn Book.page(self, room: Room) -> List<Int?> {
 
 // Returns the room on whose page this step can be read, if there is one.
 pub fn Book.signed_at(self, step: Int) -> Room? {
+  // It gives away nothing that a blot or a missing page hides.
+  claim if result is some(room) {
+    1 <= step <= @blots.size
+      and not @blots[step - 1]
+      and @has_page(room)
+      and room == @tour.doors[step - 1].room
+  }
+
   if not (1 <= step <= @last_step()) or @blots[step - 1] { return none }
   room = @tour.room_at(step)
   if @has_page(room) { room } else { none }
