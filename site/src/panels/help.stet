@@ -89,7 +89,8 @@ view Marking() {
   <h2>"Marking the maze"</h2>
   <p>
     "Click between two rooms for a wall, again for an opening, and again to clear it. Drag through "
-    "rooms to open a path, or from corner to corner to build a wall. Click a room to read its page. "
+    "rooms to open a path, or from corner to corner to build a wall. Click a room to read its page, "
+    "and to tint the rooms that are known to be in each of its branches. "
     "You win when you’ve marked all the walls or all the openings, with no mistakes."
   </p>
   <details>
