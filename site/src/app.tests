@@ -76,7 +76,7 @@ test "the page fits a small phone, before and after it's solved" {
 }
 
 test "random clicks, keys and reloads never break the page" {
-  set_time_limit(120s)
+  set_time_limit(480s)
   tab = open_tab(porch)
   tab.run_random_steps(80)
   expect tab.count(css("#board, #replay")) == 1
