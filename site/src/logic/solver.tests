@@ -50,3 +50,15 @@ test "two routes settle nothing that they disagree on, until one is blocked" {
   expect not marks_of(Tactic.short_legs.apply(Evidence(book, blank))).has("C2 north open")
   expect marks_of(Tactic.short_legs.apply(Evidence(book, blocked))).has("C2 north open")
 }
+
+test "a walk is called a branch's shape only if it covers the whole gap" (
+  size: GridSize,
+  seed: u32,
+) {
+  maze = any_maze(size, seed)
+  (book, plan) = (any_book(maze, seed), any_true_plan(maze, seed))
+  for found in Tactic.short_legs.apply(Evidence(book, plan)) {
+    :branch_shapes(branch, walks) = found.reason else continue
+    expect walks.all(walk => walk.size == branch.back - branch.left + 1)
+  }
+}

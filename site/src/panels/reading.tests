@@ -31,6 +31,7 @@ test "a room with no page, and the list of steps, show what the thread has settl
   drag_through(tab, [(150.0, 150.0), (50.0, 150.0), (50.0, 250.0)])
   expect tab.is_visible("This room has no page, but the thread puts her here at step 4.")
   expect tab.is_visible("Step 4, in A3") and tab.is_visible("11 of 17 placed")
+  expect tab.texts(css("button.step:not(.signed) b")) == ["4"]
 }
 
 test "a room that was chosen in a large wing isn't carried to a small one" {
