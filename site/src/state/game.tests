@@ -47,3 +47,37 @@ test "the game goes on when what's saved is garbled, or nothing can be saved" {
   click_at(tab, 250.0, 100.0)
   expect drawn(tab, "wall") == "A1-A2 C1-C2"
 }
+
+// These were recorded from the page as it was first published, as logic/published.tests explains.
+// That file runs as native code, and this test checks the JavaScript that players get.
+table published_numbers(which: Wing) -> Str {
+  :porch     => "3 5 2 6 12 16 13 15 1 17"
+  :courtyard => "13 15 22 24 7 9 29 21 25 1 5 31 20 26"
+  :gallery   => "9 15 10 14 7 17 25 18 20 24 36 38 28 42 33 41 2 4 44 1 45 49"
+  :palace    => "26 32 25 33 35 43 11 13 38 7 9 17 48 62 51 5 19 65 67 52 60 53"
+  :labyrinth => "7 29 9 75 14 20 12 22 74 5 39 47 3 53 55 43 81 52 58 51 95 60 94 88 92"
+}
+
+table published_marks(which: Wing) -> Str {
+  :porch     => "o#oo#ooooo##"
+  :courtyard => "o#o##oo#o#o#oo#ooo#ooo#o"
+  :gallery   => "oo#o#o#oo#oooo###o#o#ooo##o##ooo#o##oooo"
+  :palace    => "ooo#o#ooo#o#ooo###oo#o##oo###o#o#o##oooo#o#oo#ooo####oooo#oo"
+  :labyrinth => "ooooo#o##oooo#o##ooo####o##oo#o###o#o#o#oooo#o##oooo#o#ooo#####o##o#ooo##oo##ooooooo"
+}
+
+test "an address and marks from the first morning still open and solve the same puzzle" {
+  set_time_limit(120s)
+  which = each(Wing.all)
+  tab = open_tab("/?day=2027-01-08&wing={which.name}")
+  expect tab.texts(css(".leaf text")).join(" ") == published_numbers(which)
+
+  saved = `{"puzzles":{"2027-01-08 WING":{"marks":"MARKS","hints":2,"is_solved":true}}}`
+  tab.store(
+    :local,
+    "minotaur",
+    saved.replace("WING", which.name).replace("MARKS", published_marks(which)),
+  )
+  tab.reload()
+  expect tab.has_text(css(".speech"), "You mapped the {which.title} with 2 hints.")
+}
