@@ -1,12 +1,16 @@
 // The guest book, which is all that the player is told about a tour.
-import ./grid { Edge, Grid, Room, room_slots }
-import ./tour { Tour, are_consecutive, gap_is_twice_the_branch, rooms_behind }
+import ./grid { Edge, Grid, Room, Side, room_slots }
+import ./tour {
+  Tour, are_all_visits, are_consecutive, gap_is_twice_the_branch, rooms_behind,
+  visits_once_for_each_opening,
+}
 
 // A room with a page lists every visit in order, though a blot may hide a visit's number. The tour
 // is private, so code that reasons from a Book knows only what the player does.
 pub type Book { tour: Tour, visits: List<List<Int>>, has_pages: List<Bool>, blots: List<Bool> }
   claim @visits.size == room_slots and @has_pages.size == room_slots
   claim @blots.size == @tour.doors.size
+  claim every room: Room { are_all_visits(@tour, room, @visits[room.slot()]) }
 
 // A side branch, measured by the visits before and after it. Only `Book.branch_after` makes one.
 pub type Branch {
@@ -47,8 +51,27 @@ pub fn Book.has_page(self, room: Room) -> Bool { @has_pages[room.slot()] }
 
 // A room's page as the player sees it, with none for a blot. It's empty if there's no page.
 pub fn Book.page(self, room: Room) -> List<Int?> {
+  // It has a line for each visit, which shows that step unless it's blotted.
+  spec steps = @visits[room.slot()]
+  claim result.size == if @has_page(room) { steps.size } else { 0 }
+  claim every line in 0..result.size {
+    if @blots[steps[line] - 1] { result[line] is none } else { result[line] == steps[line] }
+  }
+
+  // The player can read just those steps that the hints take to be signed.
+  claim every step: Int { result.has(step) == (@signed_at(step) == room) }
+
   if not @has_page(room) { return [] }
   @visits[room.slot()].map(step => if @blots[step - 1] { none } else { some(step) })
+}
+
+// The page panel and the hints both tell the player that a room has an opening for each line on its
+// page. The gate counts as one.
+pub proof fn has_an_opening_for_each_line(book: Book, room: Room) {
+  require book.grid().has(room) and book.has_page(room)
+  claim book.page(room).size == Side.all.count(side => book.tour.maze.is_open(room.edge(side)))
+
+  visits_once_for_each_opening(book.tour, room)
 }
 
 // Returns the room on whose page this step can be read, if there is one.
@@ -118,6 +141,20 @@ pub fn Book.branch_after(self, left: Int) -> Branch? {
   }
 
   none
+}
+
+// A number on a page measures a branch just when the very next line can be read too, and the branch
+// is then the one between those two numbers.
+pub proof fn measures_to_the_next_line(book: Book, room: Room, line: Int, left: Int) {
+  page = book.page(room)
+
+  require 0 <= line < page.size and page[line] == left
+
+  claim if line + 1 < page.size and page[line + 1] is some(back) {
+    book.branch_after(left) is some(branch) and branch.room == room and branch.back == back
+  } else {
+    book.branch_after(left) is none
+  }
 }
 
 // Lists every branch that can be measured, smallest first.

@@ -1,4 +1,5 @@
-import ./samples { room, small_book }
+import ./grid { GridSize }
+import ./samples { any_book, any_maze, room, small_book }
 
 test "a page lists each visit, with her returns from dead ends" {
   book = small_book()
@@ -26,4 +27,22 @@ test "a blot can hide only a step that fits between its neighbors and is written
   allowed = List.filled_by(19, step => step).filter(step => book.allows(room("B2"), step))
   expect allowed == [6, 10, 11, 13, 15, 16]
   expect book.allows(room("C2"), 2) and not book.allows(room("C2"), 3)
+}
+
+test "the branches are just those between readable numbers that are neighbors on a page" (
+  size: GridSize,
+  seed: u32,
+) {
+  book = any_book(any_maze(size, seed), seed)
+  var gaps = List<(Int, Int, Text)>()
+  for place in book.grid().rooms() {
+    page = book.page(place)
+    for line in 1..page.size {
+      if (page[line - 1], page[line]) is (some(left), some(back)) {
+        gaps.push((left, back, place.name()))
+      }
+    }
+  }
+
+  expect book.branches().map(it => (it.left, it.back, it.room.name())).sorted() == gaps.sorted()
 }

@@ -76,6 +76,9 @@ pub fn Grid.wall_count(self) -> Int { (@size - 1) * (@size - 1) }
 
 // Lists the rooms in reading order.
 pub fn Grid.rooms(self) -> List<Room> {
+  claim every room in result { @has(room) }
+  claim every room: Room { if @has(room) { result.get(room.row * @size + room.column) == room } }
+
   List.filled_by(@size * @size, i => Room { column: i % @size, row: i / @size })
 }
 

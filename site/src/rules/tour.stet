@@ -1,5 +1,5 @@
 // The visitor's walk round a maze, with her left hand on the wall.
-import ./grid { Edge, Room }
+import ./grid { Edge, Room, Side }
 import ./maze { Maze }
 
 part tour_proofs
@@ -53,7 +53,23 @@ pub fn Tour.room_at(self, step: Int) -> Room {
   @doors[step - 1].room
 }
 
+// Whether these are all the steps at which she was in the room, in order, and no others.
+pub spec fn are_all_visits(tour: Tour, room: Room, steps: [Int]) -> Bool {
+  steps.size == tour.doors.count(door => door.room == room)
+    and every step in steps {
+      1 <= step <= tour.doors.size and tour.doors[step - 1].room == room
+    }
+    and every at in 0..tour.doors.size {
+      if tour.doors[at].room == room { steps.has(at + 1) }
+    }
+    and every later in 0..steps.size {
+      every line in 0..later { steps[line] < steps[later] }
+    }
+}
+
 pub fn Tour.visits(self, room: Room) -> List<Int> {
+  claim are_all_visits(self, room, result)
+
   var steps = List<Int>()
   for at, door in @doors {
     if door.room == room { steps.push(at + 1) }
@@ -80,6 +96,19 @@ pub proof fn reaches_every_room(tour: Tour, room: Room) {
   claim any door in tour.doors { door.room == room }
 
   reaches_edge(tour, tour.maze.way_out(room))
+}
+
+// She's in a room as many times as it has openings.
+pub proof fn visits_once_for_each_opening(tour: Tour, room: Room) {
+  require tour.maze.grid.has(room)
+  claim tour.doors.count(door => door.room == room)
+    == Side.all.count(side => tour.maze.is_open(room.edge(side)))
+
+  leaves_by_some_side(tour.doors, room)
+  counts_crossings(tour, room.edge(:north))
+  counts_crossings(tour, room.edge(:east))
+  counts_crossings(tour, room.edge(:south))
+  counts_crossings(tour, room.edge(:west))
 }
 
 // The number of rooms in the side branch that begins at an edge. A wall or a way out has none.

@@ -118,3 +118,9 @@ proof fn counts_crossings(tour: Tour, edge: Edge) {
     keeps_time(tour.maze, tour.doors, i)
   }
 }
+
+proof fn leaves_by_some_side(doors: [Edge], room: Room) {
+  claim doors.count(door => door.room == room)
+    == doors.count_of(room.edge(:north)) + doors.count_of(room.edge(:east))
+      + doors.count_of(room.edge(:south)) + doors.count_of(room.edge(:west))
+}
