@@ -89,15 +89,44 @@ pub fn Book.signed_at(self, step: Int) -> Room? {
   if @has_page(room) { room } else { none }
 }
 
+// Whether some blot has only smaller numbers before it, and only larger ones after it.
+spec fn fits_under_a_blot(page: [Int?], step: Int) -> Bool {
+  any line in 0..page.size {
+    page[line] is none and every other in 0..page.size {
+      if page[other] is some(number) {
+        if other < line { number < step } else { number > step }
+      }
+    }
+  }
+}
+
 // Whether the pages leave it possible that she was in this room at this step.
 pub fn Book.allows(self, room: Room, step: Int) -> Bool {
+  // The answer rests on what the player can read, so it gives away nothing that's under a blot.
+  claim result
+    == if @signed_at(step) is some(signed) {
+      signed == room
+    } else {
+      1 <= step <= @last_step() and (not @has_page(room) or fits_under_a_blot(@page(room), step))
+    }
+
+  // It never rules out a visit that she really made.
+  claim if 1 <= step <= @last_step() and @tour.doors[step - 1].room == room { result }
+
   if not (1 <= step <= @last_step()) { return false }
   if @signed_at(step) is some(signed) { return signed == room }
   if not @has_page(room) { return true }
 
   // The step would have to be under a blot, after the smaller numbers and before the larger ones.
+  spec page = @page(room)
   var has_blot = false
-  for visit in @visits[room.slot()] {
+  for line, visit in @visits[room.slot()] {
+    invariant every earlier in 0..line {
+      if page[earlier] is some(number) { number < step }
+    }
+
+    invariant has_blot == (line > 0 and page[line - 1] is none)
+
     is_blot = @blots[visit - 1]
     if not is_blot and visit > step { break }
     has_blot = is_blot

@@ -1,5 +1,5 @@
 import ./grid { GridSize }
-import ./samples { any_book, any_maze, room, small_book }
+import ./samples { any_book, any_maze, room, small_book, small_book_of }
 
 test "a page lists each visit, with her returns from dead ends" {
   book = small_book()
@@ -24,8 +24,7 @@ test "nothing is measured from a blot, to a blot, across a blot or without a pag
 
 test "a blot can hide only a step that fits between its neighbors and is written nowhere else" {
   book = small_book().with_blot(10).without_page(room("C2")).without_page(room("A3"))
-  allowed = List.filled_by(19, step => step).filter(step => book.allows(room("B2"), step))
-  expect allowed == [6, 10, 11, 13, 15, 16]
+  expect steps_allowed(book, room("B2")) == [6, 10, 11, 13, 15, 16]
   expect book.allows(room("C2"), 2) and not book.allows(room("C2"), 3)
 }
 
@@ -45,4 +44,20 @@ test "the branches are just those between readable numbers that are neighbors on
   }
 
   expect book.branches().map(it => (it.left, it.back, it.room.name())).sorted() == gaps.sorted()
+}
+
+test "a blot can't hide a step that's before the number above it, or after the one below it" {
+  book = small_book_of(["C2"]).with_blot(13)
+  expect book.page(room("C2")) == [11, none, 15]
+  expect steps_allowed(book, room("C2")) == [11, 12, 13, 14, 15]
+}
+
+test "a blot at either end of a page reaches to that end of the tour" {
+  (book, place) = (small_book_of(["B1"]), room("B1"))
+  expect steps_allowed(book.with_blot(7), place) == [1, 2, 3, 4, 5, 6, 7, 8, 9]
+  expect steps_allowed(book.with_blot(9), place) == [7, 8, 9, 10, 11, 12, 13, 14, 15, 16, 17]
+}
+
+fn steps_allowed(book: Book, place: Room) -> List<Int> {
+  List.filled_by(book.last_step() + 2, step => step).filter(step => book.allows(place, step))
 }
