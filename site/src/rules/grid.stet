@@ -69,6 +69,9 @@ pub fn Grid.across(self, edge: Edge) -> Edge? {
   room.edge(edge.side.opposite())
 }
 
+// Whether the edge is between two of this grid's rooms.
+pub spec fn Grid.is_inner(self, edge: Edge) -> Bool { @has(edge.room) and @across(edge) is not none }
+
 // Every maze on a grid has the same number of openings between its rooms, and so of walls too.
 pub fn Grid.opening_count(self) -> Int { @size * @size - 1 }
 

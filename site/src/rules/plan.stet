@@ -18,13 +18,31 @@ pub fn Mark.next(self) -> Mark {
 }
 
 // Each mark is kept twice, once for each room that it touches.
-pub type Plan { pub readonly grid: Grid, marks: List<Mark> }
+pub type Plan { pub readonly grid: Grid, pub readonly gate: Edge, marks: List<Mark> }
+  claim @marks.size == edge_slots
+  // An edge has the same mark on both of its sides.
+  claim every edge: Edge {
+    if @grid.has(edge.room) and @grid.across(edge) is some(other_side) {
+      @marks[edge.slot()] == @marks[other_side.slot()]
+    }
+  }
+  // Nothing breaks through the outer wall, or shuts the gate.
+  claim every edge: Edge {
+    if @grid.has(edge.room) and @grid.across(edge) is none {
+      @marks[edge.slot()] == if edge == @gate { Mark.open } else { Mark.wall }
+    }
+  }
 
 // The outer wall and the gate are given.
 pub fn Plan.new(floor: Grid, gate: Edge) -> Plan {
-  var plan = Plan { grid: floor, marks: List.filled(edge_slots, Mark.wall) }
+  require floor.has(gate.room) and floor.across(gate) is none
+  claim result.grid == floor and result.gate == gate
+
+  var marks = List.filled(edge_slots, Mark.wall)
+  marks[gate.slot()] = :open
+
+  var plan = Plan { grid: floor, gate, marks }
   for edge in floor.inner_edges() { plan.set(edge, :blank) }
-  plan.marks[gate.slot()] = :open
   plan
 }
 
@@ -32,6 +50,13 @@ pub fn Plan.mark(self, edge: Edge) -> Mark { @marks[edge.slot()] }
 
 // This does nothing to the outer wall or the gate.
 pub fn Plan.set(edit self, edge: Edge, mark: Mark) {
+  claim @grid == old @grid and @gate == old @gate
+  claim every other: Edge {
+    is_changed = @grid.is_inner(edge) and (other == edge or other == @grid.across(edge))
+    @mark(other) == if is_changed { mark } else { old @mark(other) }
+  }
+
+  if not @grid.has(edge.room) { return }
   other_side = @grid.across(edge) else return
   @marks[edge.slot()] = mark
   @marks[other_side.slot()] = mark

@@ -9,6 +9,13 @@ test "a mark shows from both rooms, and the outer wall and the gate can't be cha
   expect plan.mark(edge("A1", :north)) == :wall and plan.mark(edge("B3", :south)) == :open
 }
 
+test "the outer wall and the gate can't be changed from a room of a larger wing either" {
+  var plan = small_plan()
+  plan.set(edge("D1", :west), :open)
+  plan.set(edge("B4", :north), :wall)
+  expect plan.mark(edge("C1", :east)) == :wall and plan.mark(edge("B3", :south)) == :open
+}
+
 test "all the walls solve a maze, and so do all the openings, but no fewer" {
   (maze, mark) = (small_maze(), each(Mark.wall, Mark.open))
   var plan = small_plan()
