@@ -87,6 +87,8 @@ pub fn Grid.rooms(self) -> List<Room> {
 
 // Lists each edge between two rooms once, as it's seen from the west or the north.
 pub fn Grid.inner_edges(self) -> List<Edge> {
+  claim every edge: Edge { result.has(edge) == (@is_inner(edge) and edge.side is :east | :south) }
+
   @rooms()
     .flat_map(room => [room.edge(:east), room.edge(:south)])
     .filter(edge => @across(edge) is not none)

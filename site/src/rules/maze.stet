@@ -82,3 +82,28 @@ proof fn goes_out_then_in(maze: Maze, walk: [Edge], last: Int) {
 
   if last > 0 { goes_out_then_in(maze, walk, last - 1) }
 }
+
+// A maze that uses only another's openings has to use them all.
+pub proof fn has_no_opening_to_spare(maze: Maze, other: Maze, edge: Edge) {
+  require is_within(other, maze)
+  claim other.is_open(edge) == maze.is_open(edge)
+
+  prove every room: Room { if maze.grid.has(room) { other.way_out(room) == maze.way_out(room) } } by {
+    shares_its_way_out(maze, other, room)
+  }
+}
+
+// Whether two mazes have one grid and one gate, and each opening of the first is in the second too.
+pub spec fn is_within(first: Maze, second: Maze) -> Bool {
+  first.grid == second.grid
+    and first.gate == second.gate
+    and every edge: Edge { if first.grid.is_inner(edge) and first.is_open(edge) { second.is_open(edge) } }
+}
+
+proof fn shares_its_way_out(maze: Maze, other: Maze, room: Room) {
+  require is_within(other, maze) and other.grid.has(room)
+  decreases other.distance(room)
+  claim other.way_out(room) == maze.way_out(room)
+
+  if other.grid.across(other.way_out(room)) is some(nearer) { shares_its_way_out(maze, other, nearer.room) }
+}

@@ -1,7 +1,7 @@
 // The player's plan of the maze, on which each edge is marked as a wall or an opening, or left
 // blank.
 import ./grid { Edge, Grid, Room, Side, edge_slots, room_slots }
-import ./maze { Maze }
+import ./maze { Maze, has_no_opening_to_spare }
 
 pub table Mark | symbol: u8 | noun: Str {
   blank        | '.'        | "unmarked"
@@ -80,15 +80,63 @@ pub fn Plan.of(maze: Maze) -> Plan {
   plan
 }
 
+// Whether no opening is marked as a wall, and no wall as an opening, from either side.
+pub spec fn Plan.is_true_of(self, maze: Maze) -> Bool {
+  every edge: Edge {
+    if maze.grid.is_inner(edge) {
+      @mark(edge) != if maze.is_open(edge) { Mark.wall } else { Mark.open }
+    }
+  }
+}
+
+spec fn Plan.has_every_wall(self, maze: Maze) -> Bool {
+  every edge: Edge {
+    if maze.grid.is_inner(edge) and not maze.is_open(edge) { @mark(edge) == :wall }
+  }
+}
+
+spec fn Plan.has_every_opening(self, maze: Maze) -> Bool {
+  every edge: Edge {
+    if maze.grid.is_inner(edge) and maze.is_open(edge) { @mark(edge) == :open }
+  }
+}
+
 pub fn Plan.mistakes(self, maze: Maze) -> List<Edge> {
+  require @grid == maze.grid
+  claim result.is_empty() == @is_true_of(maze)
+
   @grid.inner_edges().filter(edge => @mark(edge) != :blank and @mark(edge) != true_mark(maze, edge))
 }
 
 // All of the walls or all of the openings are enough, since either one settles the other.
 pub fn Plan.solves(self, maze: Maze) -> Bool {
+  require @grid == maze.grid
+  claim result == (@is_true_of(maze) and (@has_every_wall(maze) or @has_every_opening(maze)))
+
   blanks = @edges_marked(:blank)
+
+  // The list has each blank from just one side, which is as open as the other.
+  prove every edge: Edge {
+    if @grid.has(edge.room) and @grid.across(edge) is some(back) and @mark(edge) == :blank {
+      (blanks.has(edge) or blanks.has(back)) and maze.is_open(edge) == maze.is_open(back)
+    }
+  }
+
   @mistakes(maze).is_empty()
     and (blanks.all(edge => maze.is_open(edge)) or blanks.all(edge => not maze.is_open(edge)))
+}
+
+// Nobody wins while their marks leave the maze in doubt: any maze that they fit is that same maze.
+pub proof fn a_win_leaves_no_doubt(plan: Plan, maze: Maze, other: Maze, edge: Edge) {
+  require plan.grid == maze.grid and other.grid == maze.grid and other.gate == maze.gate
+  require plan.solves(maze) and plan.is_true_of(other)
+  claim other.is_open(edge) == maze.is_open(edge)
+
+  if plan.has_every_wall(maze) {
+    has_no_opening_to_spare(maze, other, edge)
+  } else {
+    has_no_opening_to_spare(other, maze, edge)
+  }
 }
 
 // Whether there are enough marks to solve a maze, if they were all true.

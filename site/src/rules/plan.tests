@@ -1,4 +1,6 @@
-import ./samples { edge, room, small_maze, small_plan }
+import random
+import ./grid { GridSize }
+import ./samples { any_maze, edge, room, small_maze, small_plan }
 
 test "a mark shows from both rooms, and the outer wall and the gate can't be changed" {
   var plan = small_plan()
@@ -35,6 +37,16 @@ test "one wrong mark spoils a full plan" {
   expect plan.mistakes(maze) == [wrong] and not plan.solves(maze)
 }
 
+test "one blank wall and one blank opening are too many, wherever they are" {
+  maze = small_maze()
+  var plan = Plan.of(maze)
+  (wall, door) = (plan.edges_marked(:wall)[each(0..4)], plan.edges_marked(:open)[each(0..8)])
+  plan.set(wall, :blank)
+  expect plan.solves(maze)
+  plan.set(door, :blank)
+  expect not plan.solves(maze)
+}
+
 test "only openings join rooms into pieces" {
   pieces = small_plan(open: [edge("A1", :east), edge("B1", :south)]).pieces()
   expect pieces.all.map(piece => piece.size) == [3, 1, 1, 1, 1, 1, 1]
@@ -46,4 +58,12 @@ test "a saved plan reads back, and text of the wrong length is ignored" {
   expect plan.symbols() == "o..........#"
   expect small_plan().with_symbols(plan.symbols()) == plan
   expect small_plan().with_symbols("o#") == small_plan()
+}
+
+test "any plan reads back as it was saved" (size: GridSize, seed: u32) {
+  maze = any_maze(size, seed)
+  var rng = random.new(seed), plan = Plan(maze.grid, maze.gate)
+  for inner in maze.grid.inner_edges() { plan.set(inner, Mark.all[rng.below(3)]) }
+
+  expect Plan(maze.grid, maze.gate).with_symbols(plan.symbols()) == plan
 }
