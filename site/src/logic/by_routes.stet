@@ -26,6 +26,8 @@ pub fn short_legs(seen: Evidence) -> List<Deduction> {
 
 // A leg runs between two known steps, and has at least one unknown step in it.
 fn legs(seen: Evidence) -> List<(Sighting, Sighting)> {
+  claim every leg in result { leg.1.step - leg.0.step <= longest_leg }
+
   known = seen.thread.sightings()
   List
     .filled_by(known.size - 1, i => (known[i], known[i + 1]))
@@ -34,6 +36,8 @@ fn legs(seen: Evidence) -> List<(Sighting, Sighting)> {
 
 // Whatever every possible route needs must be so.
 fn compare_routes(seen: Evidence, from: Sighting, to: Sighting, limit: Int) -> Deduction? {
+  proved require limit <= most_routes and to.step - from.step <= longest_leg
+
   var routes = List<Route>()
   start = Route { rooms: [from.room], came_in_by: seen.thread.door(from.step, :backward) }
   explore(seen, start, from.step, to.step, edit routes)
@@ -49,10 +53,15 @@ fn compare_routes(seen: Evidence, from: Sighting, to: Sighting, limit: Int) -> D
     :routes(from, to, walks)
   }
 
-  Deduction { reason, findings }
+  Deduction.of(reason, findings)
 }
 
 fn explore(seen: Evidence, route: Route, step: Int, end: Int, edit found: List<Route>) {
+  spec length = route.rooms.size + end - step
+  claim if every it in old found { it.rooms.size == length } {
+    every it in found { it.rooms.size == length }
+  }
+
   if found.size > most_routes { return }
   if step == end {
     exit = seen.thread.door(end, :forward) else return found.push(route)

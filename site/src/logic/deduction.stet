@@ -34,11 +34,34 @@ pub fn Reason.room(self) -> Room {
   }
 }
 
+// A person can compare three walks of six steps in their head. The limits are written out here, so
+// that a tactic can't raise them by changing its own.
+spec fn are_few_and_short(walks: [List<Room>], steps: Int) -> Bool {
+  1 <= walks.size <= 3 and steps <= 6 and every walk in walks { walk.size == steps + 1 }
+}
+
+pub spec fn Reason.can_be_followed(self) -> Bool {
+  match self {
+    :branch_shapes(branch, walks) => are_few_and_short(walks, branch.back - branch.left)
+    :routes(from, to, walks) => are_few_and_short(walks, to.step - from.step)
+    else => true
+  }
+}
+
 // Each finding is about an edge that's still blank.
-pub data Deduction { reason: Reason, findings: List<Finding> }
+pub type Deduction { pub readonly reason: Reason, pub readonly findings: List<Finding> }
+  claim @reason.can_be_followed()
 
 pub fn Deduction.new(take reason: Reason, edges: [Edge], mark: Mark) -> Deduction {
+  proved require reason.can_be_followed()
+
   Deduction { reason, findings: edges.map(edge => Finding { edge, mark }) }
+}
+
+pub fn Deduction.of(take reason: Reason, take findings: List<Finding>) -> Deduction {
+  proved require reason.can_be_followed()
+
+  Deduction { reason, findings }
 }
 
 // Everything that the player can see.

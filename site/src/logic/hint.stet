@@ -43,7 +43,7 @@ fn next_deduction(puzzle: Puzzle, plan: Plan) -> Deduction? {
 fn resume_solution(puzzle: Puzzle, plan: Plan) -> Deduction? {
   for step in puzzle.solution {
     findings = step.findings.filter(finding => plan.mark(finding.edge) == :blank)
-    if not findings.is_empty() { return Deduction { reason: step.reason, findings } }
+    if not findings.is_empty() { return Deduction.of(step.reason, findings) }
   }
 
   none
@@ -66,5 +66,5 @@ pub fn Hint.remaining(self, then: Plan, now: Plan) -> Hint? {
   for finding in step.findings { rewound.set(finding.edge, :blank) }
   findings = step.findings.filter(finding => now.mark(finding.edge) != finding.mark)
   if rewound != then or findings.is_empty() { return none }
-  :next(Deduction { reason: step.reason, findings })
+  :next(Deduction.of(step.reason, findings))
 }

@@ -62,3 +62,20 @@ test "a walk is called a branch's shape only if it covers the whole gap" (
     expect walks.all(walk => walk.size == branch.back - branch.left + 1)
   }
 }
+
+test "no deduction asks the player to compare over three walks, or any of over six steps" {
+  var most_walks = 0, most_steps = 0
+  for seed in 0..300 {
+    maze = any_maze(6, u32(seed))
+    (book, plan) = (any_book(maze, u32(seed)), any_true_plan(maze, u32(seed)))
+    seen = Evidence(book, plan)
+    for found in Tactic.all.flat_map(tactic => tactic.apply(seen)) {
+      if found.reason is :branch_shapes(_, walks) | :routes(_, _, walks) {
+        most_walks = max(most_walks, walks.size)
+        for walk in walks { most_steps = max(most_steps, walk.size - 1) }
+      }
+    }
+  }
+
+  expect (most_walks, most_steps) == (3, 6)
+}
