@@ -34,6 +34,20 @@ pub fn Reason.room(self) -> Room {
   }
 }
 
+// The branch whose size the reasoning gives, if there is one.
+pub spec fn Reason.branch(self) -> Branch? {
+  match self {
+    :branch_full(branch, _) | :branch_border(branch, _) | :branch_shapes(branch, _) => branch
+    :next_door(_) | :only_way(_) | :passed_by(_, _) | :routes(_, _, _) => none
+    :doors_found(_) | :doors_needed(_) | :strangers(_, _) | :would_loop(_, _) | :would_seal(_) => none
+  }
+}
+
+// A branch from another book won't do, not even from this one before it lost a page.
+pub spec fn Reason.is_measured_in(self, book: Book) -> Bool {
+  if @branch() is some(branch) { book.branch_after(branch.left) == branch } else { true }
+}
+
 // A person can compare three walks of six steps in their head. The limits are written out here, so
 // that a tactic can't raise them by changing its own.
 spec fn are_few_and_short(walks: [List<Room>], steps: Int) -> Bool {

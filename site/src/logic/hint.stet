@@ -1,6 +1,8 @@
 // Chooses the hint for a plan.
+import ../rules/book { is_shown_and_true }
 import ../rules/grid { Edge }
 import ../rules/plan { Mark, Plan, true_mark }
+import ../rules/tour { are_consecutive, rooms_behind }
 import ./deduction { Deduction, Finding }
 import ./puzzle { Puzzle }
 import ./solver
@@ -20,6 +22,18 @@ pub fn hint_for(puzzle: Puzzle, plan: Plan) -> Hint? {
     plan.mark(edge) == if puzzle.tour.maze.is_open(edge) { Mark.wall } else { Mark.open }
   }
 
+  // No false mark is passed over, so no deduction starts from one.
+  claim (result is some(:mistake(_, _))) == not plan.is_true_of(puzzle.tour.maze)
+
+  // A branch's size comes only from visits that the player can see to be consecutive, and it's the
+  // size that the branch has in the maze.
+  claim if result is some(:next(step)) and step.reason.branch() is some(branch) {
+    puzzle.book.shows(branch)
+      and are_consecutive(puzzle.tour, branch.room, branch.left, branch.back)
+      and puzzle.tour.maze.grid.has(branch.room)
+      and branch.size == rooms_behind(puzzle.tour.maze, puzzle.tour.doors[branch.left - 1])
+  }
+
   maze = puzzle.tour.maze
   mistakes = plan.mistakes(maze)
   if mistakes.first() is some(edge) { return :mistake(edge, mistakes.size - 1) }
@@ -27,6 +41,10 @@ pub fn hint_for(puzzle: Puzzle, plan: Plan) -> Hint? {
   step = try next_deduction(puzzle, plan)
   if not step.findings.all(finding => finding.mark == true_mark(maze, finding.edge)) {
     panic("a tactic drew a false conclusion from true marks")
+  }
+
+  proof if step.reason.branch() is some(branch) {
+    is_shown_and_true(puzzle.book, puzzle.tour, branch)
   }
 
   :next(step)

@@ -31,6 +31,11 @@ test "the setter's solution can be resumed from any true plan" (seed: u16) {
   expect plan == Plan.of(puzzle.tour.maze)
 }
 
+test "the setter's solution is that of the book as it's printed" {
+  puzzle = any_puzzle(each(Wing.all), u16(each(0..3)))
+  expect solver.solve(puzzle.book) == puzzle.solution
+}
+
 test "a hint's words give a size only for neighbors on a page, and count the rooms rightly" {
   puzzle = any_puzzle(:labyrinth, u16(each(0..12)))
   var plan = Plan(puzzle.book.grid(), puzzle.book.gate()), sizes_given = 0

@@ -22,6 +22,10 @@ pub type Puzzle {
   pub readonly book: Book,
   pub readonly solution: List<Deduction>,
 }
+  // The book that the player reads is about the maze that their marks are judged by.
+  claim @book.records(@tour)
+  // Hints may come from the solution, so it mustn't measure by a page that has since been spoiled.
+  claim every step in @solution { step.reason.is_measured_in(@book) }
 
 // Everyone gets the same puzzle for a date and a wing.
 pub fn Puzzle.new(day: Date, wing: Wing) -> Puzzle {
@@ -40,6 +44,8 @@ pub fn seed_of(day: Date) -> Int { day.year * 10_000 + day.month * 100 + day.day
 
 // Takes on a harder book if it can still be solved, and returns whether it could.
 fn Puzzle.try_book(edit self, take harder: Book) -> Bool {
+  proved require harder.records(@tour)
+
   @solution = solver.solve(harder) else return false
   @book = harder
   true

@@ -21,6 +21,8 @@ type Tactic =
   | borders
 
 fn Tactic.apply(self, seen: Evidence) -> List<Deduction> {
+  claim every step in result { step.reason.is_measured_in(seen.book) }
+
   match self {
     :dead_ends => by_routes.dead_ends(seen)
     :full_branches => by_branches.full_branches(seen)
@@ -37,6 +39,8 @@ fn Tactic.apply(self, seen: Evidence) -> List<Deduction> {
 
 // Returns all that's found by the first tactic that finds anything.
 pub fn easiest(book: Book, plan: Plan) -> List<Deduction> {
+  claim every step in result { step.reason.is_measured_in(book) }
+
   seen = Evidence(book, plan)
   for tactic in Tactic.all {
     found = tactic.apply(seen)
@@ -48,6 +52,8 @@ pub fn easiest(book: Book, plan: Plan) -> List<Deduction> {
 
 // Returns deductions that settle every edge of a blank plan, or none if the tactics get stuck.
 pub fn solve(book: Book) -> List<Deduction>? {
+  claim if result is some(steps) { every step in steps { step.reason.is_measured_in(book) } }
+
   var plan = Plan(book.grid(), book.gate()), solution = List<Deduction>()
   while not plan.edges_marked(:blank).is_empty() {
     found = easiest(book, plan)

@@ -20,8 +20,12 @@ pub type Branch {
   pub readonly size: Int,
 }
 
+pub spec fn Book.records(self, walk: Tour) -> Bool { identical(@tour, walk) }
+
 // Every room begins with a clean page.
 pub fn Book.new(take walk: Tour) -> Book {
+  claim result.records(walk)
+
   var visits = List.filled(room_slots, List<Int>())
   for room in walk.maze.grid.rooms() { visits[room.slot()] = walk.visits(room) }
 
@@ -186,8 +190,28 @@ pub proof fn measures_to_the_next_line(book: Book, room: Room, line: Int, left: 
   }
 }
 
+// Whether the player can read a branch's two steps on neighboring lines of its room's page.
+pub spec fn Book.shows(self, branch: Branch) -> Bool {
+  page = @page(branch.room)
+  any line in 0..page.size - 1 { page[line] == branch.left and page[line + 1] == branch.back }
+}
+
+// This says what `Book.branch_after` promises, for code that can't see inside a Book.
+pub proof fn is_shown_and_true(book: Book, walk: Tour, branch: Branch) {
+  require book.records(walk) and book.branch_after(branch.left) == branch
+  claim book.shows(branch) and are_consecutive(walk, branch.room, branch.left, branch.back)
+  claim walk.maze.grid.has(branch.room)
+    and branch.size == rooms_behind(walk.maze, walk.doors[branch.left - 1])
+
+  if book.page(branch.room).find(branch.left) is some(line) {
+    measures_to_the_next_line(book, branch.room, line, branch.left)
+  }
+}
+
 // Lists every branch that can be measured, smallest first.
 pub fn Book.branches(self) -> List<Branch> {
+  claim every branch in result { @branch_after(branch.left) == branch }
+
   var found = List<Branch>()
   for step in 1..@last_step() {
     if @branch_after(step) is some(branch) { found.push(branch) }
