@@ -1,9 +1,9 @@
 // Chooses the hint for a plan.
 import ../rules/book { is_shown_and_true }
-import ../rules/grid { Edge }
+import ../rules/grid { Edge, Room }
 import ../rules/plan { Mark, Plan, true_mark }
 import ../rules/tour { are_consecutive, rooms_behind }
-import ./deduction { Deduction, Finding }
+import ./deduction { Deduction, Finding, Reason }
 import ./puzzle { Puzzle }
 import ./solver
 
@@ -61,10 +61,28 @@ fn next_deduction(puzzle: Puzzle, plan: Plan) -> Deduction? {
 fn resume_solution(puzzle: Puzzle, plan: Plan) -> Deduction? {
   for step in puzzle.solution {
     findings = step.findings.filter(finding => plan.mark(finding.edge) == :blank)
-    if not findings.is_empty() { return Deduction.of(step.reason, findings) }
+    if not findings.is_empty() {
+      return Deduction.of(without_blocked_walks(step.reason, plan), findings)
+    }
   }
 
   none
+}
+
+// The player may have marked a wall that the setter hadn't found yet. A hint that offered a walk
+// through it would make them doubt a true mark.
+fn without_blocked_walks(reason: Reason, plan: Plan) -> Reason {
+  match reason {
+    :branch_shapes(branch, walks) => :branch_shapes(branch, unblocked(walks, plan))
+    :routes(from, to, walks) => :routes(from, to, unblocked(walks, plan))
+    else => reason
+  }
+}
+
+fn unblocked(walks: [List<Room>], plan: Plan) -> List<List<Room>> {
+  kept = walks.filter(walk => not plan.blocks(walk))
+  if kept.is_empty() { panic("true marks blocked the walk that she took") }
+  kept
 }
 
 // The marks that the player would make to follow the hint.

@@ -1,5 +1,6 @@
 import time { Date }
 import ../rules/samples { any_true_plan, room }
+import ./fact_check { Scene }
 import ./puzzle { Wing }
 import ./wording { explain }
 
@@ -56,6 +57,48 @@ test "a hint's words give a size only for neighbors on a page, and count the roo
   }
 
   expect sizes_given > 0
+}
+
+test "a puzzle's hints are true word for word, even those taken from the setter's solution" {
+  set_time_limit(120s)
+  (seed, is_resumed) = (u16(each(0..4)), each(false, true))
+  puzzle = any_puzzle(each(Wing.all), seed)
+  var plan = any_true_plan(puzzle.tour.maze, seed)
+  loop {
+    next = if is_resumed { resume_solution(puzzle, plan) } else { next_deduction(puzzle, plan) }
+    step = next else break
+    said = explain(:next(step), puzzle.book)
+    scene = Scene {
+      tour: puzzle.tour,
+      book: puzzle.book,
+      plan,
+      lit: said.rooms,
+      findings: step.findings,
+    }
+
+    expect scene.false_sentences(said.text) == []
+    for finding in step.findings { plan.set(finding.edge, finding.mark) }
+  }
+}
+
+// Returns the words of the hint for saved marks that leave every tactic stuck, which is rare.
+fn hint_when_stuck(puzzle: Puzzle, marks: Str) -> Text? {
+  plan = Plan(puzzle.book.grid(), puzzle.book.gate()).with_symbols(marks)
+  if not solver.easiest(puzzle.book, plan).is_empty() { panic("the tactics aren't stuck") }
+  explain(try hint_for(puzzle, plan), puzzle.book).text
+}
+
+test "true marks that leave the tactics stuck still get a hint" {
+  expect hint_when_stuck(any_puzzle(:courtyard, 441), "....ooo....#.o....#.o..o")
+    == "She was in C1 at step 27. If the side toward B1 were open, her left hand would have "
+      + "brought her from there after step 26. But that step isn’t on B1’s page, so it’s a wall."
+}
+
+test "such a hint doesn't offer a walk through a wall that the player has marked" {
+  marks = "ooo#o#o#ooo##oo#oo#o#o###o##o#ooo#o##ooo##o##..#o#oo#o#ooo###o#oo#oo##ooo.oo.oooo#.#"
+  expect hint_when_stuck(any_puzzle(:labyrinth, 389), marks)
+    == "She had 6 steps to get from C6 at step 17 to D7 at step 23. "
+      + "With her left hand on the wall, only C6→C5→D5→C5→C6→C7→D7 fits."
 }
 
 test "a mistake comes before any deduction" {

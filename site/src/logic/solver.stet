@@ -52,7 +52,9 @@ pub fn easiest(book: Book, plan: Plan) -> List<Deduction> {
 
 // Returns deductions that settle every edge of a blank plan, or none if the tactics get stuck.
 pub fn solve(book: Book) -> List<Deduction>? {
-  claim if result is some(steps) { every step in steps { step.reason.is_measured_in(book) } }
+  claim if result is some(steps) {
+    every step in steps { step.reason.is_measured_in(book) }
+  }
 
   var plan = Plan(book.grid(), book.gate()), solution = List<Deduction>()
   while not plan.edges_marked(:blank).is_empty() {

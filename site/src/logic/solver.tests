@@ -3,6 +3,9 @@ import ../rules/plan { true_mark }
 import ../rules/samples {
   any_book, any_maze, any_true_plan, edge, small_book, small_book_of, small_plan,
 }
+import ../rules/tour { Tour }
+import ./fact_check { Scene }
+import ./wording { explain }
 
 test "a full book is solved, and an empty one isn't" {
   expect solve(small_book()) is not none
@@ -78,4 +81,23 @@ test "no deduction asks the player to compare over three walks, or any of over s
   }
 
   expect (most_walks, most_steps) == (3, 6)
+}
+
+test "every sentence that's said for any tactic is true" {
+  set_time_limit(120s)
+  var titles = Set<Text>()
+  for seed in 0..400 {
+    maze = any_maze(3 + seed % 5, u32(seed))
+    (tour, book, plan) = (Tour(maze), any_book(maze, u32(seed)), any_true_plan(maze, u32(seed)))
+    seen = Evidence(book, plan)
+    for found in Tactic.all.flat_map(tactic => tactic.apply(seen)) {
+      said = explain(:next(found), book)
+      scene = Scene { tour, book, plan, lit: said.rooms, findings: found.findings }
+      expect (seed, scene.false_sentences(said.text)) == (seed, [])
+      titles.add(said.title)
+    }
+  }
+
+  // Every kind of hint came up.
+  expect titles.size == 11
 }

@@ -70,6 +70,16 @@ pub fn Plan.sides_marked(self, room: Room, mark: Mark) -> List<Edge> {
   Side.all.map(side => room.edge(side)).filter(edge => @mark(edge) == mark)
 }
 
+// Whether a walk goes through an edge that's marked as a wall.
+pub fn Plan.blocks(self, walk: [Room]) -> Bool {
+  for at in 1..walk.size {
+    walls = @sides_marked(walk[at - 1], :wall)
+    if walls.any(wall => @grid.across(wall)?.room == walk[at]) { return true }
+  }
+
+  false
+}
+
 pub fn true_mark(maze: Maze, edge: Edge) -> Mark {
   if maze.is_open(edge) { :open } else { :wall }
 }
