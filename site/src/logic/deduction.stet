@@ -62,18 +62,23 @@ pub spec fn Reason.can_be_followed(self) -> Bool {
   }
 }
 
+// A branch that's called whole is shown with as many rooms as it was measured to have.
+pub spec fn Reason.adds_up(self) -> Bool {
+  if self is :branch_full(branch, rooms) { rooms.size == branch.size } else { true }
+}
+
 // Each finding is about an edge that's still blank.
 pub type Deduction { pub readonly reason: Reason, pub readonly findings: List<Finding> }
-  claim @reason.can_be_followed()
+  claim @reason.can_be_followed() and @reason.adds_up()
 
 pub fn Deduction.new(take reason: Reason, edges: [Edge], mark: Mark) -> Deduction {
-  proved require reason.can_be_followed()
+  proved require reason.can_be_followed() and reason.adds_up()
 
   Deduction { reason, findings: edges.map(edge => Finding { edge, mark }) }
 }
 
 pub fn Deduction.of(take reason: Reason, take findings: List<Finding>) -> Deduction {
-  proved require reason.can_be_followed()
+  proved require reason.can_be_followed() and reason.adds_up()
 
   Deduction { reason, findings }
 }

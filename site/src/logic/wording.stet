@@ -8,6 +8,20 @@ import ./hint { Hint }
 pub data Explanation { title: Text, text: Text, rooms: List<Room> = [] }
 
 pub fn explain(advice: Hint, book: Book) -> Explanation {
+  // The words give a branch's own steps, room and size.
+  claim if advice is :next(step) and step.reason.branch() is some(branch) {
+    visits = "Steps {branch.left} and {branch.back} are consecutive visits to {branch.room.name()}"
+    result.text.starts_with(
+      "{visits}, so the branch between them has {branch.size.with_noun("room", "rooms")}."
+    )
+  }
+
+  // When its size is told a second time, as a count of lit rooms, it's the same number.
+  claim if advice is :next(step) and step.reason is :branch_full(branch, _) {
+    result.rooms.size == branch.size
+      and (branch.size <= 3 or result.text.contains("the {branch.size} lit rooms"))
+  }
+
   match advice {
     :next(step) => explain_reason(step.reason, book)
     :mistake(edge, others) => {
@@ -94,7 +108,7 @@ fn argument(reason: Reason, book: Book) -> Text {
   }
 }
 
-// This is the only sentence of a hint that gives a branch's size.
+// Every hint that gives a branch's size begins with this sentence.
 fn measurement(branch: Branch) -> Text {
   "Steps {branch.left} and {branch.back} are consecutive visits to {branch.room.name()}, "
     + "so the branch between them has {branch.size.with_noun("room", "rooms")}."

@@ -14,6 +14,26 @@ test "a wall that she passed is explained in either direction" {
     .ends_with("from there after step 6. But that’s too far from B3 at step 5, so it’s a wall.")
 }
 
+test "the only way onward is judged by her next sighting, and the only way back by the one before" {
+  onward = Move { step: 6, direction: :forward, from: room("B2"), to: room("B1") }
+  expect said(:only_way(onward))
+    == "She was in B2 at step 6. Only B1 will do for step 7: each other neighbor is walled off, "
+      + "lacks that number on its page, or is too far from where she was seen next."
+  expect said(:only_way(Move { ..onward, step: 10, direction: :backward }))
+    == "She was in B2 at step 10. Only B1 will do for step 9: each other neighbor is walled off, "
+      + "lacks that number on its page, or is too far from where she was seen before."
+}
+
+test "a whole branch's rooms are named, or counted if there are more than three" {
+  [small, large] =
+    [10, 5].filter_map(step => small_book().branch_after(step)) else panic("both are measured")
+  expect said(:branch_full(small, ["C2", "C1", "C3"].map(room)))
+    .contains("has 3 rooms. That’s accounted for by C1, C2 and C3, so")
+  expect said(:branch_full(large, ["B2", "B1", "A1", "C2", "C1", "C3"].map(room)))
+    == "Steps 5 and 17 are consecutive visits to B3, so the branch between them has 6 rooms. "
+      + "That’s accounted for by the 6 lit rooms, so the branch is walled off from every room but B3."
+}
+
 test "the gate counts as one of its room's openings" {
   expect said(:doors_found(room("B3")))
     .starts_with("B3 has 3 visits on its page, so it has 3 openings, counting the gate.")
