@@ -18,6 +18,9 @@ pub table Side | dx: Int | dy: Int {
 }
 
 pub fn Side.clockwise(self) -> Side {
+  // With rows counted downward, this is a quarter turn to the right.
+  claim result.dx == -@dy and result.dy == @dx
+
   match self {
     :north => :east
     :east => :south
@@ -65,12 +68,24 @@ pub fn Grid.room_at(self, column: Int, row: Int) -> Room? {
 
 // Returns the same edge as it's seen from the room next door, or none at the outer wall.
 pub fn Grid.across(self, edge: Edge) -> Edge? {
+  spec column = edge.room.column + edge.side.dx
+  spec row = edge.room.row + edge.side.dy
+  claim (result is none) == not (0 <= column < @size and 0 <= row < @size)
+  claim if result is some(back) {
+    back.room.column == column
+      and back.room.row == row
+      and back.side.dx == -edge.side.dx
+      and back.side.dy == -edge.side.dy
+  }
+
   room = try @room_at(edge.room.column + edge.side.dx, edge.room.row + edge.side.dy)
   room.edge(edge.side.opposite())
 }
 
 // Whether the edge is between two of this grid's rooms.
-pub spec fn Grid.is_inner(self, edge: Edge) -> Bool { @has(edge.room) and @across(edge) is not none }
+pub spec fn Grid.is_inner(self, edge: Edge) -> Bool {
+  @has(edge.room) and @across(edge) is not none
+}
 
 // Every maze on a grid has the same number of openings between its rooms, and so of walls too.
 pub fn Grid.opening_count(self) -> Int { @size * @size - 1 }
@@ -80,14 +95,18 @@ pub fn Grid.wall_count(self) -> Int { (@size - 1) * (@size - 1) }
 // Lists the rooms in reading order.
 pub fn Grid.rooms(self) -> List<Room> {
   claim every room in result { @has(room) }
-  claim every room: Room { if @has(room) { result.get(room.row * @size + room.column) == room } }
+  claim every room: Room {
+    if @has(room) { result.get(room.row * @size + room.column) == room }
+  }
 
   List.filled_by(@size * @size, i => Room { column: i % @size, row: i / @size })
 }
 
 // Lists each edge between two rooms once, as it's seen from the west or the north.
 pub fn Grid.inner_edges(self) -> List<Edge> {
-  claim every edge: Edge { result.has(edge) == (@is_inner(edge) and edge.side is :east | :south) }
+  claim every edge: Edge {
+    result.has(edge) == (@is_inner(edge) and edge.side is :east | :south)
+  }
 
   @rooms()
     .flat_map(room => [room.edge(:east), room.edge(:south)])

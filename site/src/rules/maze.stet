@@ -88,16 +88,18 @@ pub proof fn has_no_opening_to_spare(maze: Maze, other: Maze, edge: Edge) {
   require is_within(other, maze)
   claim other.is_open(edge) == maze.is_open(edge)
 
-  prove every room: Room { if maze.grid.has(room) { other.way_out(room) == maze.way_out(room) } } by {
+  prove every room: Room {
+    if maze.grid.has(room) { other.way_out(room) == maze.way_out(room) }
+  } by {
     shares_its_way_out(maze, other, room)
   }
 }
 
 // Whether two mazes have one grid and one gate, and each opening of the first is in the second too.
 pub spec fn is_within(first: Maze, second: Maze) -> Bool {
-  first.grid == second.grid
-    and first.gate == second.gate
-    and every edge: Edge { if first.grid.is_inner(edge) and first.is_open(edge) { second.is_open(edge) } }
+  first.grid == second.grid and first.gate == second.gate and every edge: Edge {
+    if first.grid.is_inner(edge) and first.is_open(edge) { second.is_open(edge) }
+  }
 }
 
 proof fn shares_its_way_out(maze: Maze, other: Maze, room: Room) {
@@ -105,5 +107,7 @@ proof fn shares_its_way_out(maze: Maze, other: Maze, room: Room) {
   decreases other.distance(room)
   claim other.way_out(room) == maze.way_out(room)
 
-  if other.grid.across(other.way_out(room)) is some(nearer) { shares_its_way_out(maze, other, nearer.room) }
+  if other.grid.across(other.way_out(room)) is some(nearer) {
+    shares_its_way_out(maze, other, nearer.room)
+  }
 }

@@ -37,6 +37,9 @@ pub type Plan { pub readonly grid: Grid, pub readonly gate: Edge, marks: List<Ma
 pub fn Plan.new(floor: Grid, gate: Edge) -> Plan {
   require floor.has(gate.room) and floor.across(gate) is none
   claim result.grid == floor and result.gate == gate
+  claim every edge: Edge {
+    if floor.is_inner(edge) { result.mark(edge) == :blank }
+  }
 
   var marks = List.filled(edge_slots, Mark.wall)
   marks[gate.slot()] = :open
@@ -84,9 +87,21 @@ pub fn true_mark(maze: Maze, edge: Edge) -> Mark {
   if maze.is_open(edge) { :open } else { :wall }
 }
 
+// This is the plan that the replay draws.
 pub fn Plan.of(maze: Maze) -> Plan {
+  claim result.grid == maze.grid and result.gate == maze.gate
+  claim result.has_every_wall(maze) and result.has_every_opening(maze)
+
   var plan = Plan(maze.grid, maze.gate)
-  for edge in maze.grid.inner_edges() { plan.set(edge, true_mark(maze, edge)) }
+  edges = maze.grid.inner_edges()
+  for at, edge in edges {
+    invariant plan.grid == maze.grid and plan.gate == maze.gate
+    invariant every done in edges[..at] { plan.mark(done) == true_mark(maze, done) }
+
+    plan.set(edge, true_mark(maze, edge))
+  }
+
+  proof one_side_is_enough(plan, maze, edges)
   plan
 }
 
@@ -108,6 +123,18 @@ spec fn Plan.has_every_wall(self, maze: Maze) -> Bool {
 spec fn Plan.has_every_opening(self, maze: Maze) -> Bool {
   every edge: Edge {
     if maze.grid.is_inner(edge) and maze.is_open(edge) { @mark(edge) == :open }
+  }
+}
+
+// `Grid.inner_edges` lists each edge from just one side, and the other side is the same.
+proof fn one_side_is_enough(plan: Plan, maze: Maze, edges: [Edge]) {
+  require plan.grid == maze.grid and edges == maze.grid.inner_edges()
+  claim every edge: Edge {
+    if maze.grid.has(edge.room) and maze.grid.across(edge) is some(back) {
+      (edges.has(edge) or edges.has(back))
+        and maze.is_open(edge) == maze.is_open(back)
+        and plan.mark(edge) == plan.mark(back)
+    }
   }
 }
 

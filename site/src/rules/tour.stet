@@ -90,6 +90,19 @@ pub proof fn crosses_each_opening_twice(tour: Tour, edge: Edge, other_side: Edge
   counts_crossings(tour, other_side)
 }
 
+// This is the rule as the help gives it: she turns left if she can, or else goes straight on, or
+// right, or back.
+pub proof fn turns_left_first(tour: Tour, at: Int) {
+  require 0 <= at < tour.doors.size
+
+  heading = if at == 0 { tour.maze.gate.side.opposite() } else { tour.doors[at - 1].side }
+  choices = [heading.counterclockwise(), heading, heading.clockwise(), heading.opposite()]
+  room = tour.doors[at].room
+  claim choices.first_where(side => tour.maze.is_open(room.edge(side))) == tour.doors[at].side
+
+  keeps_time(tour.maze, tour.doors, at)
+}
+
 // No room is sealed, since she walks to every one of them.
 pub proof fn reaches_every_room(tour: Tour, room: Room) {
   require tour.maze.grid.has(room)

@@ -121,6 +121,8 @@ proof fn counts_crossings(tour: Tour, edge: Edge) {
 
 proof fn leaves_by_some_side(doors: [Edge], room: Room) {
   claim doors.count(door => door.room == room)
-    == doors.count_of(room.edge(:north)) + doors.count_of(room.edge(:east))
-      + doors.count_of(room.edge(:south)) + doors.count_of(room.edge(:west))
+    == doors.count_of(room.edge(:north))
+      + doors.count_of(room.edge(:east))
+      + doors.count_of(room.edge(:south))
+      + doors.count_of(room.edge(:west))
 }
