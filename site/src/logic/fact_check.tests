@@ -62,6 +62,30 @@ pub fn Scene.false_sentences(self, text: Str) -> List<Text> {
   found
 }
 
+// Whether the first sentence is about this room, by name or as one of the lit rooms.
+pub fn Scene.begins_with(self, text: Str, room: Room) -> Bool {
+  named = Sentence.read(text.cut('.').0).rooms
+  if named.is_empty() { @lit.has(room) } else { named.has(room) }
+}
+
+// Some words that a hint has to have, for its title to suit it.
+pub fn phrase_under(title: Str) -> Text {
+  match title {
+    "One step apart" => "so the way between them is open"
+    "Only one way" => "will do for step"
+    "Her hand on the wall" => "her left hand would have"
+    "An opening for each visit" => "on its page, so it has"
+    "Neighbors, but strangers" => "she never walked between them"
+    "No loops" => "would make a loop"
+    "No sealed rooms" => "to the rest of the maze"
+    "A whole branch" => "That’s accounted for"
+    "In or out of a branch" => "Its only way in"
+    "Mind the gap" => "are consecutive visits"
+    "From one page to the next" => "steps to get from"
+    else => panic("a hint has an unknown title")
+  }
+}
+
 fn Scene.about_a_step(self, it: Sentence, before: Sentence) -> Bool? {
   (rooms, numbers) = (it.rooms, it.numbers)
   match it.form {

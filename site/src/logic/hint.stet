@@ -96,6 +96,19 @@ pub fn Hint.findings(self) -> List<Finding> {
 // Returns what's left to do of a hint that was given for the plan `then`. It lapses when it has
 // been followed, or when some other mark changes, since its reasoning may have rested on that one.
 pub fn Hint.remaining(self, then: Plan, now: Plan) -> Hint? {
+  // A mark stops being called a mistake as soon as it's changed.
+  claim if result is some(:mistake(edge, _)) {
+    result == self and now.mark(edge) == then.mark(edge)
+  }
+
+  // What's left of a deduction has the same reason, and just the marks that are still to be made.
+  claim if result is some(:next(rest)) {
+    self is :next(whole) and rest.reason == whole.reason and every finding: Finding {
+      rest.findings.has(finding)
+        == (whole.findings.has(finding) and now.mark(finding.edge) != finding.mark)
+    }
+  }
+
   :next(step) = self else return if now == then { self } else { none }
 
   var rewound = copy now

@@ -1,5 +1,5 @@
 import time { Date }
-import ../rules/samples { any_true_plan, room }
+import ../rules/samples { any_true_plan, edge, room, small_plan }
 import ./fact_check { Scene }
 import ./puzzle { Wing }
 import ./wording { explain }
@@ -108,4 +108,18 @@ test "a mistake comes before any deduction" {
   plan.set(walls[2], :open)
   plan.set(walls[5], :open)
   expect hint_for(puzzle, plan) == :mistake(walls[2], 1)
+}
+
+test "a mistake's hint lapses when that mark is mended, or another changes its count" {
+  (wrong, advice) = (small_plan(walls: [edge("A1", :east)]), Hint.mistake(edge("A1", :east), 0))
+  expect advice.remaining(wrong, wrong) == advice
+  expect advice.remaining(wrong, small_plan(open: [edge("A1", :east)])) is none
+  expect advice.remaining(wrong, small_plan(walls: [edge("A1", :east), edge("B2", :east)])) is none
+}
+
+test "of one tactic's deductions, the hint is the one that it ranks easiest" {
+  puzzle = any_puzzle(:labyrinth, 7)
+  plan = Plan(puzzle.book.grid(), puzzle.book.gate())
+  found = solver.easiest(puzzle.book, plan)
+  expect found.size > 1 and hint_for(puzzle, plan) == :next(found[0])
 }

@@ -4,7 +4,7 @@ import ../rules/samples {
   any_book, any_maze, any_true_plan, edge, small_book, small_book_of, small_plan,
 }
 import ../rules/tour { Tour }
-import ./fact_check { Scene }
+import ./fact_check { Scene, phrase_under }
 import ./wording { explain }
 
 test "a full book is solved, and an empty one isn't" {
@@ -94,6 +94,10 @@ test "every sentence that's said for any tactic is true" {
       said = explain(:next(found), book)
       scene = Scene { tour, book, plan, lit: said.rooms, findings: found.findings }
       expect (seed, scene.false_sentences(said.text)) == (seed, [])
+      expect said.text.contains(phrase_under(said.title))
+
+      // The page that the hint opens is the one that its words begin with.
+      expect scene.begins_with(said.text, found.reason.room())
       titles.add(said.title)
     }
   }

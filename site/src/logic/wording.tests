@@ -54,6 +54,7 @@ test "a mistake is named by its two rooms" {
   advice = Hint.mistake(edge("A1", :south), 2)
   expect explain(advice, small_book()).text
     == "Your mark between A1 and A2 is a mistake. I count 2 more."
+  expect explain(advice, small_book()).rooms == [room("A1"), room("A2")]
   expect call_to_action(advice) == "Rub it out"
 }
 
