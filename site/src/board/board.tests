@@ -15,11 +15,13 @@ test "clicking an edge makes it a wall, an opening and then blank, from either s
   expect tab.count(css(".blank")) == 12
 }
 
-test "a right click opens an edge at once" {
+test "a right click opens an edge at once, and another clears it" {
   tab = open_tab(porch)
   tab.point_at(css("#board"), 200.0, 150.0)
   tab.right_click(css("#board"))
   expect (drawn(tab, "wall"), drawn(tab, "opening")) == ("", "B2-C2")
+  tab.right_click(css("#board"))
+  expect tab.count(css(".blank")) == 12
 }
 
 test "the outer wall and the gate can't be marked" {

@@ -44,6 +44,25 @@ test "a hint lapses when another mark changes, or the puzzle does" {
   expect tab.count(css(".proposal")) == 0
 }
 
+test "a hint isn't carried to another morning, even one with the same gate" {
+  tab = open_tab("/?day=2027-01-06&wing=porch")
+  gate = tab.attribute(css(".gate"), "transform")
+  tab.click("Ask for a hint")
+  expect tab.count(css(".proposal")) > 0
+  tab.click("Previous morning")
+  expect tab.attribute(css(".gate"), "transform") == gate and tab.count(css(".proposal")) == 0
+}
+
+test "starting over doesn't reset the count of hints" {
+  tab = open_tab(porch)
+  for label in ["Ask for a hint", "Mark 4 openings", "Start over", "Rub them out"] {
+    tab.click(label)
+  }
+
+  solve_porch(tab)
+  expect said(tab).contains("You mapped the Porch with 1 hint.")
+}
+
 test "a hint finds a mistake, and rubs it out" {
   tab = open_tab(porch)
   click_at(tab, 50.0, 100.0)

@@ -21,6 +21,21 @@ test "no size is given beside a blot or across one" {
   expect tab.count(css(".tint")) == 0
 }
 
+test "a blotted step isn't given away by the page, the list of steps or the screen reader" {
+  tab = open_tab("/?day=2027-01-08&wing=gallery")
+  tab.click("Step 28, in C4")
+  expect tab.texts(css(".reading .entry")) == ["28", "", "42"]
+  expect tab.texts(css("#spoken"))[0].starts_with("C4: 28, a blot, 42;")
+  expect tab.texts(css(".step.missing")).has("32")
+}
+
+test "the gate's room counts the gate among its openings" {
+  tab = open_tab(porch)
+  tab.click("Step 1, in B3")
+  expect tab.texts(css(".reading header > *"))
+    == ["Room B3", "2 visits, so 2 openings with the gate"]
+}
+
 test "a room with no page, and the list of steps, show what the thread has settled" {
   tab = open_tab(porch)
   expect tab.texts(css(".step small")).join(" ") == "B3 B2 A2 A2 B2 B2 C2 C2 B2 B3"

@@ -22,11 +22,11 @@ test "all the walls solve a maze, and so do all the openings, but no fewer" {
   (maze, mark) = (small_maze(), each(Mark.wall, Mark.open))
   var plan = small_plan()
   for next in Plan.of(maze).edges_marked(mark) {
-    expect not plan.solves(maze)
+    expect not plan.solves(maze) and not plan.is_full()
     plan.set(next, mark)
   }
 
-  expect plan.solves(maze)
+  expect plan.solves(maze) and plan.is_full()
 }
 
 test "one wrong mark spoils a full plan" {
@@ -58,6 +58,10 @@ test "a saved plan reads back, and text of the wrong length is ignored" {
   expect plan.symbols() == "o..........#"
   expect small_plan().with_symbols(plan.symbols()) == plan
   expect small_plan().with_symbols("o#") == small_plan()
+}
+
+test "an unknown symbol is read as a blank" {
+  expect small_plan().with_symbols("o?.........x").symbols() == "o..........."
 }
 
 test "any plan reads back as it was saved" (size: GridSize, seed: u32) {

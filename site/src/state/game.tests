@@ -28,6 +28,16 @@ test "a solved wing is ticked for that morning alone" {
   expect tab.count(css("small.solved")) == 0
 }
 
+test "a wing loses its tick when the win is undone, and a full but wrong plan gets none" {
+  tab = open_tab(porch)
+  solve_porch(tab)
+  expect tab.count(css("small.solved")) == 1
+  tab.click("Undo")
+  expect tab.count(css("small.solved")) == 0
+  click_at(tab, 200.0, 50.0)
+  expect tab.count(css(".wall")) == 4 and tab.count(css("small.solved, #replay")) == 0
+}
+
 test "two tabs add to one plan, and neither can undo the other's work" {
   (first, second) = (open_tab(porch), open_tab(porch))
   click_at(first, 50.0, 100.0)

@@ -22,3 +22,14 @@ test "the keys ask for a hint, follow it, undo it and redo it" {
   tab.press("ctrl+shift+z")
   expect drawn(tab, "opening") == "B1-B2 A2-B2 B2-C2 B2-B3"
 }
+
+test "a held key marks once, or asks for one hint" {
+  tab = open_tab(porch)
+  for key in ["w", "h"] {
+    tab.key_down(key)
+    tab.key_repeat(key)
+    tab.key_up(key)
+  }
+
+  expect drawn(tab, "wall") == "B1-B2" and tab.is_visible("Rub it out")
+}
