@@ -95,7 +95,6 @@ pub fn Plan.of(maze: Maze) -> Plan {
   var plan = Plan(maze.grid, maze.gate)
   edges = maze.grid.inner_edges()
   for at, edge in edges {
-    invariant plan.grid == maze.grid and plan.gate == maze.gate
     invariant every done in edges[..at] { plan.mark(done) == true_mark(maze, done) }
 
     plan.set(edge, true_mark(maze, edge))

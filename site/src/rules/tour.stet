@@ -99,8 +99,6 @@ pub proof fn turns_left_first(tour: Tour, at: Int) {
   choices = [heading.counterclockwise(), heading, heading.clockwise(), heading.opposite()]
   room = tour.doors[at].room
   claim choices.first_where(side => tour.maze.is_open(room.edge(side))) == tour.doors[at].side
-
-  keeps_time(tour.maze, tour.doors, at)
 }
 
 // No room is sealed, since she walks to every one of them.
