@@ -34,31 +34,71 @@ doesn’t reset that count.
 
 ### Proved
 
+The proofs are about the values in rules/ and logic/, and the calls that return. They don’t rule out
+a panic, and say nothing of what a view draws or which values the page passes to a rule.
+
+The maze and the tour, for every value of the type `Maze`:
+
 - **The maze has no loops.** Nobody can walk in a ring through its openings (`has_no_loops`).
 - **It has no sealed rooms.** Her tour reaches every one (`reaches_every_room`).
 - **The tour crosses each opening between two rooms exactly twice,** once each way, and never
   crosses a wall (`crosses_each_opening_twice`). It ends, and it ends at the gate.
-- **A branch’s size is measured only from visits known to be consecutive.** Both steps are unblotted
-  entries on one room’s page, and she wasn’t in that room between them. The size is the true number
-  of rooms in the branch (`Book.branch_after`). Nothing else makes a `Branch`, which is where the
-  hints and the page panel get their sizes. That every readable gap gets one, and that it’s put into
-  the right words, is only tested.
-- **A hint never calls a true mark a mistake** (`hint_for`).
+- **She turns left if she can,** or else goes straight on, or right, or back (`turns_left_first`).
 
-The first three hold for every value of the type `Maze`. The random builder isn’t proved: its work
-is checked on every call, before it becomes a `Maze`. That the marks which a hint proposes are true
-is also checked on every call.
+The book:
+
+- **A page lists all of its room’s visits in order,** each as its true step or as a blot
+  (`Book.page`). The room has an opening for each line (`has_an_opening_for_each_line`).
+- **A gap measures a branch just when two neighboring lines of a page can both be read**
+  (`measures_to_the_next_line`). She wasn’t in that room between them, and the size is the true
+  number of rooms in the branch (`Book.branch_after`).
+- **A blot can hide just the steps that fit between the numbers around it, and are written on no
+  page.** So what’s under it makes no difference, and a real visit is never ruled out
+  (`Book.allows`).
+- **A puzzle’s book is about the maze that your marks are judged by** (`Puzzle`).
+
+Your plan:
+
+- **An edge has the same mark on both sides,** and the outer wall and the gate never change (`Plan`).
+  Marking one edge changes no other (`Plan.set`).
+- **A plan wins just when it has no false mark, and has all the walls or all the openings**
+  (`Plan.solves`). No other maze with that gate fits a winning plan (`a_win_leaves_no_doubt`).
+- **The plan that’s made for the replay has the maze’s own walls and openings** (`Plan.of`).
+
+The hints:
+
+- **A hint’s branch is measured only from visits known to be consecutive.** You can read both on
+  neighboring lines of one page, and its size is the true one (`hint_for`).
+- **That hint begins with the branch’s own steps, room and size.** If it calls the branch whole and
+  counts the lit rooms, that’s the same number (`explain`). All its other words are only tested, and
+  so is that no other kind of hint gives a size.
+- **A hint points out a mistake just when you’ve made one,** and never calls a true mark a mistake
+  (`hint_for`). It lapses when that mark is changed (`Hint.remaining`).
+- **A hint’s reasoning compares at most three walks, of at most six steps each** (`Deduction`).
+
+### Checked on every call
+
+These stop with a panic if they fail. That they never do is only tested.
+
+- The random builder’s work has no loops or sealed rooms, before it becomes a `Maze`.
+- The marks that a hint proposes are true. If it comes from the setter’s solution and lists walks,
+  your walls leave at least one of them possible.
+- A plan is judged only by a maze of its own size.
 
 ### Only tested
 
-- It’s her left hand that she follows, and a page lists all of its room’s visits in order.
-- The builder always passes its check, and the solver’s tactics find only true marks.
-- Just one maze fits each puzzle. The setter keeps only books that the solver finishes without
+- **A morning’s puzzles never change.** The walls, gate and pages of all five wings are pinned for
+  January 8, 2027, and by a fingerprint for 64 other mornings. That first morning’s addresses and
+  saved marks are also opened in the page.
+- **Just one maze fits each puzzle.** The setter keeps only books that the solver finishes without
   guessing, and for 200 puzzles a separate brute-force search counts the mazes that fit.
-- Hints can finish a puzzle from any true plan. Each size in their words is compared with the page,
-  and with a count of the rooms that she walked.
-- All that the page draws and does: marking, winning, the thread, undo, saving, two tabs at once, the
-  keyboard, the change of day and the replay.
+- **Every sentence of a deduction is true.** logic/fact_check.tests reads the words back, and
+  compares them with the tour, the pages, the marks and the lit rooms. No walk that’s offered goes
+  through a marked wall. The words about a mistake are tested by examples.
+- The solver’s tactics find only true marks, and hints can finish a puzzle from any true plan.
+- True marks never lead the thread astray, and a saved plan reads back the same.
+- All that the page draws and does: marking, showing a win, the thread, undo, saving, two tabs at
+  once, the keyboard, the change of day and the replay.
 
 ## The code
 
@@ -70,7 +110,9 @@ is also checked on every call.
 | board/, panels/, finale/ | The views, each with its styles |
 
 Only marks are saved, and a puzzle is set again from its date. So a change to the builder, the setter
-or the tactics may change old puzzles under their saved marks. The page tests pin a few of them.
+or the tactics could change old puzzles under their saved marks. If logic/published.tests then
+fails, don’t record it again: start the change on a morning that hasn’t come yet, and keep the old
+code for the earlier ones. A change that touches none of the pinned mornings would still get past it.
 
 The page uses Stet’s look, icons, tabs, dialog, tooltips, shortcuts and extra/undo. It leaves out
 extra/zoomable, because a drag on the board draws and mustn’t pan, though the browser’s own pinch
