@@ -39,7 +39,8 @@ pub spec fn Reason.branch(self) -> Branch? {
   match self {
     :branch_full(branch, _) | :branch_border(branch, _) | :branch_shapes(branch, _) => branch
     :next_door(_) | :only_way(_) | :passed_by(_, _) | :routes(_, _, _) => none
-    :doors_found(_) | :doors_needed(_) | :strangers(_, _) | :would_loop(_, _) | :would_seal(_) => none
+    :doors_found(_) | :doors_needed(_) | :strangers(_, _) | :would_loop(_, _) | :would_seal(_) =>
+      none
   }
 }
 

@@ -91,19 +91,27 @@ fn Scene.about_a_step(self, it: Sentence, before: Sentence) -> Bool? {
   match it.form {
     "She was in R at step N" => @was_in(rooms[0], numbers[0])
     "She was in R at step N and in R at step N, so the way between them is open" => {
-      @was_in(rooms[0], numbers[0]) and @was_in(rooms[1], numbers[1]) and (numbers[0] - numbers[1]).abs() == 1 and @marks_between(rooms[0], rooms[1], :open)
+      @was_in(rooms[0], numbers[0])
+        and @was_in(rooms[1], numbers[1])
+        and (numbers[0] - numbers[1]).abs() == 1
+        and @marks_between(rooms[0], rooms[1], :open)
     }
     "Only R will do for step N: each other neighbor is walled off, lacks that number on its page, or is too far from where she was seen next" => {
       numbers[0] == before.numbers[0] + 1 and @is_only_way(before.rooms[0], rooms[0], numbers[0], 1)
     }
     "Only R will do for step N: each other neighbor is walled off, lacks that number on its page, or is too far from where she was seen before" => {
-      numbers[0] == before.numbers[0] - 1 and @is_only_way(before.rooms[0], rooms[0], numbers[0], -1)
+      numbers[0] == before.numbers[0] - 1
+        and @is_only_way(before.rooms[0], rooms[0], numbers[0], -1)
     }
     "If the side toward R were open, her left hand would have led her there at step N" => {
-      numbers[0] == before.numbers[0] + 1 and @marks_between(before.rooms[0], rooms[0], :wall) and @has_only_walls_between(@way_in(before.numbers[0]), @findings[0].edge)
+      numbers[0] == before.numbers[0] + 1
+        and @marks_between(before.rooms[0], rooms[0], :wall)
+        and @has_only_walls_between(@way_in(before.numbers[0]), @findings[0].edge)
     }
     "If the side toward R were open, her left hand would have brought her from there after step N" => {
-      numbers[0] == before.numbers[0] - 1 and @marks_between(before.rooms[0], rooms[0], :wall) and @has_only_walls_between(@findings[0].edge, @tour.doors[before.numbers[0] - 1])
+      numbers[0] == before.numbers[0] - 1
+        and @marks_between(before.rooms[0], rooms[0], :wall)
+        and @has_only_walls_between(@findings[0].edge, @tour.doors[before.numbers[0] - 1])
     }
     "But at that step she was in R, so it’s a wall" => {
       @was_in(rooms[0], before.numbers[0]) and rooms != before.rooms
@@ -122,27 +130,35 @@ fn Scene.about_rooms(self, it: Sentence, before: Sentence) -> Bool? {
   (rooms, numbers) = (it.rooms, it.numbers)
   match it.form.replace("visits", "visit").replace("openings", "opening") {
     "R has N visit on its page, so it has N opening"
-      | "R has N visit on its page, so it has N opening, counting the gate" => {
-      numbers[0] == @book.page(rooms[0]).size and numbers[1] == Side.all.count(side => @tour.maze.is_open(rooms[0].edge(side))) and it.form.ends_with("gate") == (rooms[0] == @tour.maze.gate.room)
+        | "R has N visit on its page, so it has N opening, counting the gate" => {
+      numbers[0] == @book.page(rooms[0]).size
+        and numbers[1] == Side.all.count(side => @tour.maze.is_open(rooms[0].edge(side)))
+        and it.form.ends_with("gate") == (rooms[0] == @tour.maze.gate.room)
     }
     "That many are open already, so the rest is wall" => {
-      @plan.sides_marked(before.rooms[0], :open).size == before.numbers[1] and @marks_the_rest(before.rooms[0], :wall)
+      @plan.sides_marked(before.rooms[0], :open).size == before.numbers[1]
+        and @marks_the_rest(before.rooms[0], :wall)
     }
     "To have that many, it needs every side that isn’t walled" => {
-      4 - @plan.sides_marked(before.rooms[0], :wall).size == before.numbers[1] and @marks_the_rest(before.rooms[0], :open)
+      4 - @plan.sides_marked(before.rooms[0], :wall).size == before.numbers[1]
+        and @marks_the_rest(before.rooms[0], :open)
     }
     "No number in R is one away from a number in R, so she never walked between them" => {
-      rooms.all(room => @book.has_page(room) and not @book.page(room).has(none)) and @tour.visits(rooms[0]).all(a => @tour.visits(rooms[1]).all(b => (a - b).abs() != 1)) and @marks_between(rooms[0], rooms[1], :wall)
+      rooms.all(room => @book.has_page(room) and not @book.page(room).has(none))
+        and @tour.visits(rooms[0]).all(a => @tour.visits(rooms[1]).all(b => (a - b).abs() != 1))
+        and @marks_between(rooms[0], rooms[1], :wall)
     }
     "R and R are joined already" => @plan.pieces().are_joined(rooms[0], rooms[1])
     "An opening between them would make a loop" => {
       @marks_between(before.rooms[0], before.rooms[1], :wall)
     }
     "There’s only one way left to join R to the rest of the maze"
-      | "There’s only one way left to join R and R to the rest of the maze"
-      | "There’s only one way left to join R, R and R to the rest of the maze"
-      | "There’s only one way left to join the N lit rooms to the rest of the maze" => {
-      @names_the_lit_rooms(it) and @ways_out_of(@lit) is [edge] and @findings == [Finding { edge, mark: :open }]
+        | "There’s only one way left to join R and R to the rest of the maze"
+        | "There’s only one way left to join R, R and R to the rest of the maze"
+        | "There’s only one way left to join the N lit rooms to the rest of the maze" => {
+      @names_the_lit_rooms(it)
+        and @ways_out_of(@lit) is [edge]
+        and @findings == [Finding { edge, mark: :open }]
     }
     else => none
   }
@@ -159,16 +175,21 @@ fn Scene.about_a_gap(self, it: Sentence, before: Sentence) -> Bool? {
         and @branch_in(it).size == numbers[2]
     }
     "That’s accounted for by R, so the branch is walled off from every room but R"
-      | "That’s accounted for by R and R, so the branch is walled off from every room but R"
-      | "That’s accounted for by R, R and R, so the branch is walled off from every room but R"
-      | "That’s accounted for by the N lit rooms, so the branch is walled off from every room but R" => {
-      @names_the_lit_rooms(Sentence { ..it, rooms: rooms[..rooms.size - 1] }) and rooms.last() == before.rooms[0] and @lit.size == before.numbers[2] and @walls_off_the_branch(before)
+        | "That’s accounted for by R and R, so the branch is walled off from every room but R"
+        | "That’s accounted for by R, R and R, so the branch is walled off from every room but R"
+        | "That’s accounted for by the N lit rooms, so the branch is walled off from every room but R" => {
+      @names_the_lit_rooms(Sentence { ..it, rooms: rooms[..rooms.size - 1] })
+        and rooms.last() == before.rooms[0]
+        and @lit.size == before.numbers[2]
+        and @walls_off_the_branch(before)
     }
     "Its only way in is from R, so it’s walled off from the rooms that she saw before or after it" => {
       rooms == before.rooms and @walls_off_the_branch(before)
     }
     "She had N steps to get from R at step N to R at step N" => {
-      @was_in(rooms[0], numbers[1]) and @was_in(rooms[1], numbers[2]) and numbers[0] == numbers[2] - numbers[1]
+      @was_in(rooms[0], numbers[1])
+        and @was_in(rooms[1], numbers[2])
+        and numbers[0] == numbers[2] - numbers[1]
     }
     "With her left hand on the wall, only W fits"
         | "With her left hand on the wall she walked W or W, and these marks hold whichever it was"
@@ -278,5 +299,8 @@ fn Scene.could_have_walked(self, walk: [Room], from: Int) -> Bool {
     crossed.push(door)
   }
 
-  @findings.all(it => (it.mark == :open) == crossed.any(door => door == it.edge or door == @plan.grid.across(it.edge)))
+  @findings.all(
+    it => (it.mark == :open)
+      == crossed.any(door => door == it.edge or door == @plan.grid.across(it.edge))
+  )
 }
