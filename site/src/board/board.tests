@@ -15,6 +15,12 @@ test "clicking an edge makes it a wall, an opening and then blank, from either s
   expect tab.count(css(".blank")) == 12
 }
 
+test "a click on an edge's line marks it, though the pointer slips across the line" {
+  tab = open_tab(porch)
+  drag_through(tab, [(50.0, 99.0), (50.0, 101.0)])
+  expect drawn(tab, "wall") == "A1-A2"
+}
+
 test "a right click opens an edge at once, and another clears it" {
   tab = open_tab(porch)
   tab.point_at(css("#board"), 200.0, 150.0)
