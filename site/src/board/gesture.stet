@@ -9,17 +9,17 @@ const room_reach = 28.0
 // A drag has to come this near a stop to reach it, so that a shaky tap draws nothing.
 const stop_reach = 36.0
 
+// An edge is named from the west or the north, so that both of its sides are one spot.
 pub type Spot = room(Room) | edge(Edge)
 
 pub fn spot_at(floor: Grid, point: Point) -> Spot? {
   room = try floor.room_at(whole_rooms(point.x), whole_rooms(point.y))
   (dx, dy) = (point.x - center(room).x, point.y - center(room).y)
+  if max(dx.abs(), dy.abs()) <= room_reach { return :room(room) }
+
   edge = room.edge(try Side.all.max_by(side => dx * F64(side.dx) + dy * F64(side.dy)))
-  if max(dx.abs(), dy.abs()) <= room_reach or floor.across(edge) is none {
-    :room(room)
-  } else {
-    :edge(edge)
-  }
+  other_side = floor.across(edge) else return :room(room)
+  :edge(if edge.side is :east | :south { edge } else { other_side })
 }
 
 fn whole_rooms(length: F64) -> Int { (length / room_width).floor().to_int_clamped(-100, 100) }
