@@ -1,7 +1,9 @@
 import random
 import ./plan { Mark }
 import ./grid { GridSize }
-import ./samples { any_book, any_maze, any_true_plan, edge, small_book, small_book_of, small_plan }
+import ./samples {
+  any_book, any_maze, any_true_plan, edge, room, small_book, small_book_of, small_plan,
+}
 import ./tour { Tour }
 
 fn known(thread: Thread) -> Text {
@@ -28,6 +30,26 @@ test "it snags where the marks disagree with the book" {
 
   // These marks would have her go north after step 1, and come in by the gate again at step 5.
   expect Thread(small_book(), plan).snags == [edge("B3", :north), edge("B3", :south)]
+}
+
+test "it snags rather than slide her hand across a marked opening" {
+  // Her hand would meet A2's east side before the way back to A3, where step 4 is signed.
+  plan = small_plan(open: [edge("A2", :south), edge("A2", :east)])
+  thread = Thread(small_book(), plan)
+  expect thread.door(3, :forward) is none and thread.snags.has(edge("A2", :south))
+}
+
+test "it snags rather than cross one opening four times" {
+  // C2's page has 11, 13 and 15, and these marks leave only C3 for both of its gaps.
+  plan = small_plan(open: [edge("C2", :south)], walls: [edge("C2", :north)])
+  thread = Thread(small_book_of(["B2", "C2"]), plan)
+  expect thread.steps_in(room("C3")) == [12] and thread.snags == [edge("C2", :south)]
+}
+
+test "it snags rather than put two steps under one blot" {
+  book = small_book_of(["B3", "C2"]).with_blot(17)
+  thread = Thread(book, small_plan(open: [edge("C3", :north), edge("C3", :west)]))
+  expect thread.steps_in(room("B3")) == [1, 5, 17] and not thread.snags.is_empty()
 }
 
 test "true marks never snag it or lead it astray, and all of them give the whole tour" (
