@@ -78,3 +78,34 @@ test "however wrong the marks are, the thread never contradicts a page" (
 
   expect Thread(book, plan).sightings().all(it => book.allows(it.room, it.step))
 }
+
+test "however wrong the marks are, the thread keeps the tour's rules or else snags" {
+  for seed in 0..600 {
+    maze = any_maze(3 + seed % 5, u32(seed))
+    (book, edges) = (any_book(maze, u32(seed)), maze.grid.inner_edges())
+    var rng = random.new(seed), plan = any_true_plan(maze, u32(seed))
+    for inner in rng.sample(edges, 1 + seed % 12) { plan.set(inner, Mark.all[rng.below(3)]) }
+    thread = Thread(book, plan)
+
+    // She crosses an opening once each way.
+    crossed = thread.sightings().filter_map(it => thread.door(it.step, :forward))
+    expect Set.of(crossed).size == crossed.size
+
+    // She's in a room once for each line of its page, or at most once for each side.
+    for place in maze.grid.rooms() {
+      expect thread.steps_in(place).size
+        <= if book.has_page(place) { book.page(place).size } else { 4 }
+    }
+
+    // She takes the first opening that her hand meets, and the thread stops at one only to snag.
+    for step in 1..=book.last_step() {
+      var hand = thread.hand(plan, step, :forward) else continue
+      if thread.door(step, :forward) is some(exit) {
+        while plan.mark(hand) != :open { hand = hand.clockwise() }
+        expect hand == exit
+      } else {
+        expect plan.mark(hand) == :blank or thread.snags.has(hand)
+      }
+    }
+  }
+}
