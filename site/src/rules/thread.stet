@@ -26,7 +26,8 @@ pub type Obstacle = elsewhere(Room) | not_on_page | too_far(Sighting)
 // What's known of one step. `doors` has the room's edge toward the next step in each direction.
 data Stitch { room: Room? = none, doors: [Edge?; 2] = [none, none] }
 
-// A snag is an opening that the marks would send her through at a step when the book rules it out.
+// A snag is an opening that the marks would send her through at a step when the book, or the rest
+// of the thread, rules it out.
 pub type Thread { stitches: List<Stitch>, pub readonly snags: List<Edge> }
 
 pub fn Thread.new(book: Book, plan: Plan) -> Thread {
@@ -125,7 +126,10 @@ fn Thread.extend(edit self, book: Book, plan: Plan, step: Int, direction: Direct
 
   next = step + direction.delta
   if plan.grid.across(door) is some(beyond)
-      and @obstacle(book, beyond.room, next, direction) is none {
+      and @obstacle(book, beyond.room, next, direction) is none
+      and (@room(next) is not none or @has_a_visit_to_spare(book, beyond.room))
+      and @can_use(plan, step, direction, door)
+      and @can_use(plan, next, direction.reversed(), beyond) {
     @pin(step, direction, door)
     @pin(next, direction.reversed(), beyond)
     return true
@@ -133,6 +137,20 @@ fn Thread.extend(edit self, book: Book, plan: Plan, step: Int, direction: Direct
 
   if not @snags.has(door) { @snags.push(door) }
   false
+}
+
+fn Thread.has_a_visit_to_spare(self, book: Book, room: Room) -> Bool {
+  most = if book.has_page(room) { book.page(room).size } else { Side.all.size }
+  @stitches.count(it => it.room == room) < most
+}
+
+// She goes through an opening only once each way, and her hand never slides across one.
+fn Thread.can_use(self, plan: Plan, step: Int, direction: Direction, door: Edge) -> Bool {
+  if @stitches.any(it => it.doors[Int(direction)] == door) { return false }
+
+  var edge = direction.turn(@door(step, direction.reversed()) else return true)
+  while plan.mark(edge) != :open { edge = direction.turn(edge) }
+  edge == door
 }
 
 fn Thread.next_door(self, book: Book, plan: Plan, step: Int, direction: Direction) -> Edge? {
