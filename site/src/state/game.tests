@@ -48,6 +48,16 @@ test "two tabs add to one plan, and neither can undo the other's work" {
     and drawn(second, "wall") == "A1-A2 C1-C2 A3-B3"
 }
 
+test "starting over can still be undone after a hint for another puzzle in another tab" {
+  (tab, other) = (open_tab(porch), open_tab("/?day=2027-01-08&wing=courtyard"))
+  tab.press("w")
+  tab.click("Start over")
+  tab.click("Rub them out")
+  other.press("h")
+  tab.press("ctrl+z")
+  expect drawn(tab, "wall") == "B1-B2"
+}
+
 test "the game goes on when what's saved is garbled, or nothing can be saved" {
   tab = open_tab(porch)
   tab.store(:local, "minotaur", "moo")
