@@ -58,6 +58,21 @@ test "starting over can still be undone after a hint for another puzzle in anoth
   expect drawn(tab, "wall") == "B1-B2"
 }
 
+test "another tab ends Undo and Redo just when it changes this puzzle's marks" {
+  tab = open_tab(porch)
+  for key in ["w", "a", "ctrl+z"] { tab.press(key) }
+
+  other = open_tab(each(porch, "/?day=2027-01-07&wing=porch", "/?day=2027-01-08&wing=courtyard"))
+  for key in each("h", "h h", "s d", "s d ctrl+z ctrl+z").words() { other.press(key) }
+  is_changed = (drawn(tab, "wall"), drawn(tab, "opening")) != ("B1-B2", "")
+  expect (tab.is_disabled("Undo"), tab.is_disabled("Redo")) == (is_changed, is_changed)
+
+  // Nor do the keys reach back past that change, even after a new mark.
+  walls = drawn(tab, "wall")
+  for key in ["ctrl+shift+z", "ctrl+z", "d", "ctrl+z", "ctrl+z"] { tab.press(key) }
+  expect drawn(tab, "wall") == if is_changed { walls } else { "" }
+}
+
 test "the game goes on when what's saved is garbled, or nothing can be saved" {
   tab = open_tab(porch)
   tab.store(:local, "minotaur", "moo")
