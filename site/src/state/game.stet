@@ -27,9 +27,9 @@ pub var wing = Wing.from_name(router.query("wing") else "") else Wing.courtyard
 var last_chosen: Room? = none
 var asked: Asked? = none
 var history = undo.History<Plan>.new()
+var last_kept: Plan? = none
 
-// Undo mustn't erase what another tab has done since.
-live progress = storage.slot("minotaur", Progress {}, on.outside_change: @history.clear())
+live progress = storage.slot("minotaur", Progress {})
 live work = work_on(@wing)
 
 pub live puzzle = Puzzle(@day, @wing)
@@ -41,8 +41,10 @@ pub live is_solved = @plan.solves(@puzzle.tour.maze)
 
 pub live solved_wings = Wing.all.filter(it => work_on(it).is_solved)
 
-pub live can_undo = @history.can_undo()
-pub live can_redo = @history.can_redo()
+// Undo mustn't erase what another tab has done since, so it needs the plan as this tab left it.
+live is_as_left = @last_kept == @plan
+pub live can_undo = @is_as_left and @history.can_undo()
+pub live can_redo = @is_as_left and @history.can_redo()
 
 pub live next_wing = Wing.all
   .filter(it => not @solved_wings.has(it))
@@ -94,18 +96,19 @@ pub fn cycle(edge: Edge) { mark(edge, @plan.mark(edge).next()) }
 // However much changes, it's one step to undo.
 pub fn change_plan(changed: Plan) {
   if changed == @plan { return }
+  if not @is_as_left { @history.clear() }
   @history.record(@plan)
   keep(changed)
 }
 
 pub fn undo_change() {
   var earlier = copy @plan
-  if @history.undo(edit earlier) { keep(earlier) }
+  if @can_undo and @history.undo(edit earlier) { keep(earlier) }
 }
 
 pub fn redo_change() {
   var later = copy @plan
-  if @history.redo(edit later) { keep(later) }
+  if @can_redo and @history.redo(edit later) { keep(later) }
 }
 
 // Asks for a hint, or follows the one that's showing.
@@ -126,6 +129,7 @@ fn ask_for_hint() {
 
 fn keep(changed: Plan) {
   save(Work { ..@work, marks: changed.symbols(), is_solved: changed.solves(@puzzle.tour.maze) })
+  @last_kept = changed
 }
 
 fn save(latest: Work) {
