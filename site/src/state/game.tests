@@ -73,6 +73,20 @@ test "another tab ends Undo and Redo just when it changes this puzzle's marks" {
   expect drawn(tab, "wall") == if is_changed { walls } else { "" }
 }
 
+fn saved_porch(marks: Str, hints: u32) -> Text {
+  var saved = Progress {}
+  saved.puzzles["2027-01-08 porch"] = Work { marks, hints }
+  json.encode(saved)
+}
+
+test "a hint in a tab that missed another's save doesn't wipe its marks" {
+  tab = open_tab(porch)
+  tab.store(:local, "minotaur", saved_porch(".#..#.......", 3), is_heard: false)
+  tab.press("h")
+  tab.reload()
+  expect drawn(tab, "wall") == "A1-A2 C1-C2"
+}
+
 test "the game goes on when what's saved is garbled, or nothing can be saved" {
   tab = open_tab(porch)
   tab.store(:local, "minotaur", "moo")
