@@ -87,6 +87,32 @@ test "a hint in a tab that missed another's save doesn't wipe its marks" {
   expect drawn(tab, "wall") == "A1-A2 C1-C2"
 }
 
+test "whatever is done in a tab that missed a save changes only what the player meant to" {
+  (command, marks, hints) = each(
+    ("d", ".#.##..#....", 3),
+    ("d ctrl+z ctrl+z", ".#.##..#....", 3),
+    ("h", ".#.##.......", 4),
+    ("h h", ".#..#.......", 4),
+    ("ctrl+z", ".#..#.......", 3),
+    ("ctrl+shift+z", ".#.###......", 3),
+    ("Start over", ".#..#.......", 3),
+  )
+
+  // This tab knows of one wall, and the other has added two more.
+  tab = open_tab(porch)
+  for key in ["w", "a", "ctrl+z"] { tab.press(key) }
+  expect tab.stored(:local, "minotaur") == saved_porch("...#........", 0)
+  tab.store(:local, "minotaur", saved_porch(".#.##.......", 3), is_heard: false)
+
+  if command == "Start over" {
+    for label in ["Start over", "Rub them out"] { tab.click(label) }
+  } else {
+    for key in command.words() { tab.press(key) }
+  }
+
+  expect tab.stored(:local, "minotaur") == saved_porch(marks, u32(hints))
+}
+
 test "the game goes on when what's saved is garbled, or nothing can be saved" {
   tab = open_tab(porch)
   tab.store(:local, "minotaur", "moo")
