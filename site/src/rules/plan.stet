@@ -65,6 +65,30 @@ pub fn Plan.set(edit self, edge: Edge, mark: Mark) {
   @marks[other_side.slot()] = mark
 }
 
+// Repeats the change from `before` to `after` on a plan that may have other marks.
+pub fn Plan.with_change(self, before: Plan, after: Plan) -> Plan {
+  require before.grid == @grid and after.grid == @grid
+  claim result.grid == @grid and result.gate == @gate
+  claim every edge: Edge {
+    if @grid.is_inner(edge) {
+      result.mark(edge) == if before.mark(edge) == after.mark(edge) { @mark(edge) } else { after.mark(edge) }
+    }
+  }
+
+  var plan = self
+  edges = @grid.inner_edges()
+  for at, edge in edges {
+    invariant every it in edges {
+      is_changed = edges[..at].has(it) and before.mark(it) != after.mark(it)
+      plan.mark(it) == if is_changed { after.mark(it) } else { @mark(it) }
+    }
+
+    if before.mark(edge) != after.mark(edge) { plan.set(edge, after.mark(edge)) }
+  }
+
+  plan
+}
+
 pub fn Plan.edges_marked(self, mark: Mark) -> List<Edge> {
   @grid.inner_edges().filter(edge => @mark(edge) == mark)
 }

@@ -120,21 +120,27 @@ pub fn use_hint() {
 }
 
 fn ask_for_hint() {
+  // A hint for marks that are out of date would be counted, and then lapse unseen.
+  @progress.read_again()
+
   if @is_solved { return }
   advice = hint_for(@puzzle, @plan) else return
   if advice is :next(step) { choose(step.reason.room()) }
   @asked = Asked { advice, plan: @plan }
-  save(Work { ..@work, hints: @work.hints + 1 })
-}
-
-fn keep(changed: Plan) {
-  save(Work { ..@work, marks: changed.symbols(), is_solved: changed.solves(@puzzle.tour.maze) })
-  @last_kept = changed
-}
-
-fn save(latest: Work) {
   name = saved_name(@wing)
-  @progress.change(it => it.puzzles[name] = latest)
+  @progress.change(it => it.puzzles.get_or_insert(name, Work {}).hints += 1)
+}
+
+// This tab may have missed another's save, so only its change is made to the marks that are saved.
+fn keep(changed: Plan) {
+  (name, blank, before, maze) = (saved_name(@wing), @blank_plan, @plan, @puzzle.tour.maze)
+  @progress.change(it => {
+    edit saved = it.puzzles.get_or_insert(name, Work {})
+    latest = blank.with_symbols(saved.marks).with_change(before, changed)
+    (saved.marks, saved.is_solved) = (latest.symbols(), latest.solves(maze))
+  })
+
+  @last_kept = changed
 }
 
 fn work_on(which: Wing) -> Work { @progress.value.puzzles.get(saved_name(which)) else Work {} }

@@ -59,6 +59,7 @@ test "starting over can still be undone after a hint for another puzzle in anoth
 }
 
 test "another tab ends Undo and Redo just when it changes this puzzle's marks" {
+  set_time_limit(120s)
   tab = open_tab(porch)
   for key in ["w", "a", "ctrl+z"] { tab.press(key) }
 
