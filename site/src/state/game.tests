@@ -114,6 +114,13 @@ test "whatever is done in a tab that missed a save changes only what the player 
   expect tab.stored(:local, "minotaur") == saved_porch(marks, u32(hints))
 }
 
+// A test can't kill its browser, so this looks in the one area that Stet puts back after a crash.
+test "marks and hints are saved where they outlast a killed browser" {
+  tab = open_tab(porch)
+  for key in ["w", "h"] { tab.press(key) }
+  expect tab.stored(:unsent, "minotaur") == saved_porch("...#........", 1)
+}
+
 test "the game goes on when what's saved is garbled, or nothing can be saved" {
   tab = open_tab(porch)
   tab.store(:local, "minotaur", "moo")
