@@ -29,7 +29,12 @@ var asked: Asked? = none
 var history = undo.History<Plan>.new()
 var last_kept: Plan? = none
 
-live progress = storage.slot("minotaur", Progress {})
+// This is the one area that outlasts a killed browser.
+live progress = storage.slot("minotaur", Progress {}, area: :unsent)
+
+// The page's first version saved here. A puzzle is read from it until it's next played.
+live old_progress = storage.slot("minotaur", Progress {})
+
 live work = work_on(@wing)
 
 pub live puzzle = Puzzle(@day, @wing)
@@ -127,15 +132,16 @@ fn ask_for_hint() {
   advice = hint_for(@puzzle, @plan) else return
   if advice is :next(step) { choose(step.reason.room()) }
   @asked = Asked { advice, plan: @plan }
-  name = saved_name(@wing)
-  @progress.change(it => it.puzzles.get_or_insert(name, Work {}).hints += 1)
+  (name, so_far) = (saved_name(@wing), @work)
+  @progress.change(it => it.puzzles.get_or_insert(name, so_far).hints += 1)
 }
 
 // This tab may have missed another's save, so only its change is made to the marks that are saved.
 fn keep(changed: Plan) {
-  (name, blank, before, maze) = (saved_name(@wing), @blank_plan, @plan, @puzzle.tour.maze)
+  (name, so_far) = (saved_name(@wing), @work)
+  (blank, before, maze) = (@blank_plan, @plan, @puzzle.tour.maze)
   @progress.change(it => {
-    edit saved = it.puzzles.get_or_insert(name, Work {})
+    edit saved = it.puzzles.get_or_insert(name, so_far)
     latest = blank.with_symbols(saved.marks).with_change(before, changed)
     (saved.marks, saved.is_solved) = (latest.symbols(), latest.solves(maze))
   })
@@ -143,6 +149,9 @@ fn keep(changed: Plan) {
   @last_kept = changed
 }
 
-fn work_on(which: Wing) -> Work { @progress.value.puzzles.get(saved_name(which)) else Work {} }
+fn work_on(which: Wing) -> Work {
+  name = saved_name(which)
+  @progress.value.puzzles.get(name) else @old_progress.value.puzzles.get(name) else Work {}
+}
 
 fn saved_name(which: Wing) -> Text { "{@day} {which.name}" }

@@ -82,7 +82,7 @@ fn saved_porch(marks: Str, hints: u32) -> Text {
 
 test "a hint in a tab that missed another's save doesn't wipe its marks" {
   tab = open_tab(porch)
-  tab.store(:local, "minotaur", saved_porch(".#..#.......", 3), is_heard: false)
+  tab.store(:unsent, "minotaur", saved_porch(".#..#.......", 3), is_heard: false)
   tab.press("h")
   tab.reload()
   expect drawn(tab, "wall") == "A1-A2 C1-C2"
@@ -102,8 +102,8 @@ test "whatever is done in a tab that missed a save changes only what the player 
   // This tab knows of one wall, and the other has added two more.
   tab = open_tab(porch)
   for key in ["w", "a", "ctrl+z"] { tab.press(key) }
-  expect tab.stored(:local, "minotaur") == saved_porch("...#........", 0)
-  tab.store(:local, "minotaur", saved_porch(".#.##.......", 3), is_heard: false)
+  expect tab.stored(:unsent, "minotaur") == saved_porch("...#........", 0)
+  tab.store(:unsent, "minotaur", saved_porch(".#.##.......", 3), is_heard: false)
 
   if command == "Start over" {
     for label in ["Start over", "Rub them out"] { tab.click(label) }
@@ -111,7 +111,7 @@ test "whatever is done in a tab that missed a save changes only what the player 
     for key in command.words() { tab.press(key) }
   }
 
-  expect tab.stored(:local, "minotaur") == saved_porch(marks, u32(hints))
+  expect tab.stored(:unsent, "minotaur") == saved_porch(marks, u32(hints))
 }
 
 // A test can't kill its browser, so this looks in the one area that Stet puts back after a crash.
@@ -121,9 +121,26 @@ test "marks and hints are saved where they outlast a killed browser" {
   expect tab.stored(:unsent, "minotaur") == saved_porch("...#........", 1)
 }
 
+test "play carries on from what the first version saved, even after another puzzle is played" {
+  (key, marks, hints) = each(("w", ".#.##.......", 3), ("h", ".#..#.......", 4))
+  tab = open_tab("/?day=2027-01-08&wing=courtyard")
+  tab.store(:local, "minotaur", saved_porch(".#..#.......", 3))
+  tab.press("h")
+  tab.visit(porch)
+  tab.press(key)
+  saved = json.decode<Progress>(tab.stored(:unsent, "minotaur") else "")
+  expect saved.puzzles["2027-01-08 porch"] == Work { marks, hints: u32(hints) }
+
+  // The old marks don't come back once they're rubbed out.
+  for label in ["Start over", "Rub them out"] { tab.click(label) }
+  tab.reload()
+  expect drawn(tab, "wall") == ""
+}
+
 test "the game goes on when what's saved is garbled, or nothing can be saved" {
   tab = open_tab(porch)
   tab.store(:local, "minotaur", "moo")
+  tab.store(:unsent, "minotaur", "moo")
   tab.reload()
   tab.set_storage_full(true)
   click_at(tab, 50.0, 100.0)
