@@ -75,6 +75,14 @@ test "the page fits a small phone, before and after it's solved" {
   expect tab.is_visible("Pause") and not tab.overflows_horizontally(css("html"))
 }
 
+test "on a phone, Today doesn't appear under the finger that went back a morning" {
+  tab = open_tab("/")
+  tab.resize(390, 800)
+  pressed = tab.bounding_box("Previous morning")
+  tab.click("Previous morning")
+  expect not tab.bounding_box("Today").overlaps(pressed)
+}
+
 test "random clicks, keys and reloads never break the page" {
   set_time_limit(480s)
   tab = open_tab(porch)
