@@ -83,6 +83,21 @@ test "on a phone, Today doesn't appear under the finger that went back a morning
   expect not tab.bounding_box("Today").overlaps(pressed)
 }
 
+test "the arrows stay where they are from one morning to the next, in any window" {
+  set_time_limit(120s)
+  arrows = css(".mornings .icon")
+
+  // These go from today, and from a short date to a long one.
+  tab = open_tab(each("/?wing=porch", "/?day=2026-10-01&wing=porch"))
+  for width in [340, 390, 600, 768, 900, 1280] {
+    tab.resize(width, 800)
+    places = tab.bounding_boxes(arrows)
+    tab.click("Previous morning")
+    expect (width, tab.bounding_boxes(arrows)) == (width, places)
+    tab.click("Next morning")
+  }
+}
+
 test "random clicks, keys and reloads never break the page" {
   set_time_limit(480s)
   tab = open_tab(porch)
