@@ -34,7 +34,7 @@ test "choosing a wing and a morning changes the address, which reopens them" {
   tab.reload()
   expect tab.is_visible("February 28, 2027") and tab.count(css(".blank")) == 60
   tab.click("Today")
-  expect tab.is_visible("March 1, 2027")
+  expect tab.is_visible("March 1, 2027") and tab.is_disabled("Today")
 }
 
 test "a garbled address opens today's courtyard" {

@@ -4,8 +4,9 @@
   gap: 0.25rem;
 }
 
+/* The longest date fits, so the arrows don't move between presses. */
 time {
-  min-width: 8.5rem;
+  min-width: 10rem;
   font: 1.1rem var(--serif);
   text-align: center;
 }
