@@ -14,13 +14,16 @@ pub fn build(floor: Grid, edit rng: Rng) -> Maze {
 
   var growing: List<Room> = [gate.room]
   while not growing.is_empty() {
-    at = if rng.chance(chance_of_carrying_on) { growing.size - 1 } else { rng.below(growing.size) }
+    carries_on = rng.float() < chance_of_carrying_on
+    at = if carries_on { growing.size - 1 } else { rng.below(growing.size) }
     room = growing[at]
-    if rng.choice(unbuilt_beside(floor, ways_out, room)) is some(way) {
+    ways = unbuilt_beside(floor, ways_out, room)
+    if ways.is_empty() {
+      _ = growing.remove(at)
+    } else {
+      way = ways[rng.below(ways.size)]
       ways_out[way.room] = WayOut { side: way.side, distance: ways_out[room].distance + 1 }
       growing.push(way.room)
-    } else {
-      _ = growing.remove(at)
     }
   }
 
