@@ -68,3 +68,24 @@ test "each wing keeps its puzzles of other mornings, near and far" {
   wing = each(Wing.all)
   expect fingerprint(wing) == published_fingerprint(wing)
 }
+
+fn month_fingerprint(month: Int) -> Text {
+  var hash = Sha256(), day = Date { year: 2027, month, day: 1 }
+  while day.month == month {
+    hash.add(drawings(day))
+    day = day.plus_days(1) else panic("the date is out of range")
+  }
+
+  codec.hex(hash.digest()[..6])
+}
+
+const published_months: List<Text> = [
+  "91e44fe2e26f", "25eefe7eebcf", "f444abb46856", "80f332d783d7", "671d4a75fcce", "4139a8c842b0",
+  "2ad5a5460749", "1dd541464692", "e1e26f121106", "43651f8b314e", "f35611002a50", "7e0a05cc95b9",
+]
+
+test "every morning of 2027 keeps its five puzzles" {
+  set_time_limit(600s)
+  month = each(1..=12)
+  expect month_fingerprint(month) == published_months[month - 1]
+}
