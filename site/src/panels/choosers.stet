@@ -10,7 +10,13 @@ pub view Mornings() {
   live later = if game.day < game.today { game.day.plus_days(1) } else { none }
 
   <nav class="mornings" aria-label="Mornings">
-    <button class="small" disabled={game.day == game.today} on.click={game.open(game.today, game.wing)}>"Today"</button>
+    <button
+      class="small"
+      disabled={game.day == game.today}
+      on.click={game.open(game.today, game.wing)}
+    >
+      "Today"
+    </button>
     <button
       class="ghost icon"
       aria-label="Previous morning"

@@ -71,7 +71,8 @@ pub fn Plan.with_change(self, before: Plan, after: Plan) -> Plan {
   claim result.grid == @grid and result.gate == @gate
   claim every edge: Edge {
     if @grid.is_inner(edge) {
-      result.mark(edge) == if before.mark(edge) == after.mark(edge) { @mark(edge) } else { after.mark(edge) }
+      result.mark(edge)
+        == if before.mark(edge) == after.mark(edge) { @mark(edge) } else { after.mark(edge) }
     }
   }
 
