@@ -22,6 +22,13 @@ pub fn hint_for(puzzle: Puzzle, plan: Plan) -> Hint? {
     plan.mark(edge) == if puzzle.tour.maze.is_open(edge) { Mark.wall } else { Mark.open }
   }
 
+  // Its count of the other mistakes is exact, with each edge counted once.
+  claim if result is some(:mistake(_, others)) {
+    others + 1 == plan.grid.inner_edges().count(
+      edge => plan.mark(edge) == if puzzle.tour.maze.is_open(edge) { Mark.wall } else { Mark.open }
+    )
+  }
+
   // No false mark is passed over, so no deduction starts from one.
   claim (result is some(:mistake(_, _))) == not plan.is_true_of(puzzle.tour.maze)
 
@@ -106,6 +113,14 @@ pub fn Hint.remaining(self, then: Plan, now: Plan) -> Hint? {
     self is :next(whole) and rest.reason == whole.reason and every finding: Finding {
       rest.findings.has(finding)
         == (whole.findings.has(finding) and now.mark(finding.edge) != finding.mark)
+    }
+  }
+
+  // A deduction stands only while every edge that it doesn't mark is as it was.
+  claim if result is not none and self is :next(whole) {
+    every edge: Edge {
+      now.mark(edge) == then.mark(edge)
+        or any it in whole.findings { edge == it.edge or edge == now.grid.across(it.edge) }
     }
   }
 
