@@ -17,7 +17,8 @@ pub fn spot_at(floor: Grid, point: Point) -> Spot? {
   (dx, dy) = (point.x - center(room).x, point.y - center(room).y)
   if max(dx.abs(), dy.abs()) <= room_reach { return :room(room) }
 
-  edge = room.edge(try Side.all.max_by(side => dx * F64(side.dx) + dy * F64(side.dy)))
+  nearest = Side.all.max_by(side => dx * F64(side.dx) + dy * F64(side.dy))
+  edge = room.edge(nearest else panic("a room has four sides"))
   other_side = floor.across(edge) else return :room(room)
   :edge(if edge.side is :east | :south { edge } else { other_side })
 }

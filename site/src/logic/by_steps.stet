@@ -47,6 +47,6 @@ fn loose_ends(seen: Evidence) -> List<(Int, Direction)> {
 
 fn move_through_blank(seen: Evidence, edge: Edge, step: Int, direction: Direction) -> Move? {
   if seen.plan.mark(edge) != :blank { return none }
-  beyond = try seen.plan.grid.across(edge)
+  beyond = seen.plan.grid.across(edge) else panic("only inner edges are blank")
   Move { step, direction, from: edge.room, to: beyond.room }
 }

@@ -73,7 +73,7 @@ fn Puzzle.spill_ink(edit self, blots_wanted: Int, edit rng: Rng) {
   for page in pages {
     // A blot in the middle of a page is the most misleading, since it hides a return.
     line = if page.size == 2 { rng.below(2) } else { 1 + rng.below(page.size - 2) }
-    step = page[line] else continue
+    step = page[line] else panic("these pages were read before any ink was spilled")
     if blots < blots_wanted and @try_book(@book.with_blot(step)) { blots += 1 }
   }
 }

@@ -129,7 +129,7 @@ fn ask_for_hint() {
   @progress.read_again()
 
   if @is_solved { return }
-  advice = hint_for(@puzzle, @plan) else return
+  advice = hint_for(@puzzle, @plan) else panic("an unsolved plan always has a hint")
   if advice is :next(step) { choose(step.reason.room()) }
   @asked = Asked { advice, plan: @plan }
   (name, so_far) = (saved_name(@wing), @work)
