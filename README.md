@@ -14,6 +14,18 @@ been tried only in Chromium.
     stet prove          # proves the claims
     stet release        # writes the site to site/dist
 
+## Open questions
+
+- **Should an address open a morning that hasn’t come?** It does, though the arrows stop at today.
+  That lets a link cross time zones. It also lets someone play ahead, and a later change to the
+  setter could then alter a puzzle under their marks. The page could refuse any date after tomorrow.
+- **Should a hint that has lapsed stay away?** It comes back, uncounted, whenever the marks return to
+  what they were when you asked. That suits Undo, but may be unwelcome after starting over.
+- **Should a hint lapse when one of its own edges is marked wrongly?** It stays, since a click passes
+  through a wall on the way to an opening. Meanwhile its words may offer a walk through that wall.
+- **Should every dead end have an exhibit?** There are 15, so about one labyrinth in a hundred has a
+  bare dead end. The exhibits could repeat instead.
+
 ## Playing
 
 - Click between two rooms for a wall, again for an opening, and again to clear it. A right click
@@ -21,14 +33,15 @@ been tried only in Chromium.
   wall. A drag only fills in blanks.
 - Click a room to read its page, and to see the branches that its gaps measure.
 - The red thread follows her hand as far as your marks settle it, and snags where it would
-  contradict the book.
+  contradict the book, pass an opening by, or go through one twice in the same direction.
 - A hint points out a mistake, or else explains one deduction, which you can mark or have marked.
 - With the keyboard, the arrows choose a room, W, A, S and D mark its sides, and H gives a hint.
 - You win with all the walls or all the openings marked, and no false mark.
 
-The date is your device’s, and earlier mornings stay open. Once you choose a wing or a morning, the
-address names that puzzle. Marks and the count of hints are kept in your browser, and starting over
-doesn’t reset that count.
+The date is your device’s, and earlier mornings stay open. Once you change the wing or the morning,
+the address names that puzzle. Marks and the count of hints are kept in your browser, and starting
+over doesn’t reset that count. Undo lasts until you reload or leave the puzzle, or another tab
+changes its marks.
 
 ## The rules that it keeps
 
@@ -61,6 +74,8 @@ Your plan:
 
 - **An edge has the same mark on both sides,** and the outer wall and the gate never change (`Plan`).
   Marking one edge changes no other (`Plan.set`).
+- **Repeating your change on another tab’s plan alters just the edges that you changed**
+  (`Plan.with_change`). That every save goes through it is only tested.
 - **A plan wins just when it has no false mark, and has all the walls or all the openings**
   (`Plan.solves`). No other maze with that gate fits a winning plan (`a_win_leaves_no_doubt`).
 - **The plan that’s made for the replay has the maze’s own walls and openings** (`Plan.of`).
@@ -72,8 +87,10 @@ The hints:
 - **That hint begins with the branch’s own steps, room and size.** If it calls the branch whole and
   counts the lit rooms, that’s the same number (`explain`). All its other words are only tested, and
   so is that no other kind of hint gives a size.
-- **A hint points out a mistake just when you’ve made one,** and never calls a true mark a mistake
-  (`hint_for`). It lapses when that mark is changed (`Hint.remaining`).
+- **A new hint points out a mistake just when you’ve made one.** It never calls a true mark a
+  mistake, and counts the others exactly (`hint_for`). That you always get a hint is only tested.
+- **A hint doesn’t stand on marks that have changed.** A mistake’s stands only while that mark does,
+  and a deduction only while each edge that it doesn’t mark is as it was (`Hint.remaining`).
 - **A hint’s reasoning compares at most three walks, of at most six steps each** (`Deduction`).
 
 ### Checked on every call
@@ -88,15 +105,17 @@ These stop with a panic if they fail. That they never do is only tested.
 ### Only tested
 
 - **A morning’s puzzles never change.** The walls, gate and pages of all five wings are pinned for
-  January 8, 2027, and by a fingerprint for 64 other mornings. That first morning’s addresses and
-  saved marks are also opened in the page.
+  January 8, 2027, and by fingerprints for the rest of that year and 26 other mornings. That first
+  morning’s addresses and saved marks are also opened in the page.
 - **Just one maze fits each puzzle.** The setter keeps only books that the solver finishes without
   guessing, and for 200 puzzles a separate brute-force search counts the mazes that fit.
 - **Every sentence of a deduction is true.** logic/fact_check.tests reads the words back, and
-  compares them with the tour, the pages, the marks and the lit rooms. No walk that’s offered goes
+  compares them with the tour, the pages, the marks and the lit rooms. No new hint offers a walk
   through a marked wall. The words about a mistake are tested by examples.
 - The solver’s tactics find only true marks, and hints can finish a puzzle from any true plan.
-- True marks never lead the thread astray, and a saved plan reads back the same.
+- True marks never lead the thread astray, and wrong ones snag it as described above.
+- A saved plan reads back the same, and is kept where Stet restores it after a crash. No test kills
+  the browser.
 - All that the page draws and does: marking, showing a win, the thread, undo, saving, two tabs at
   once, the keyboard, the change of day and the replay.
 
@@ -112,7 +131,9 @@ These stop with a panic if they fail. That they never do is only tested.
 Only marks are saved, and a puzzle is set again from its date. So a change to the builder, the setter
 or the tactics could change old puzzles under their saved marks. If logic/published.tests then
 fails, don’t record it again: start the change on a morning that hasn’t come yet, and keep the old
-code for the earlier ones. A change that touches none of the pinned mornings would still get past it.
+code for the earlier ones. Only the pins of the later mornings may then change. A change that touches
+none of the pinned mornings would still get past it. package.stet allows only the random draws that
+Stet keeps the same between releases.
 
 The page uses Stet’s look, icons, tabs, dialog, tooltips, shortcuts and extra/undo. It leaves out
 extra/zoomable, because a drag on the board draws and mustn’t pan, though the browser’s own pinch
