@@ -148,6 +148,18 @@ test "the game goes on when what's saved is garbled, or nothing can be saved" {
   expect drawn(tab, "wall") == "A1-A2 C1-C2"
 }
 
+test "marks that can't be saved outlast a hint and an Undo, and are saved once there's room" {
+  tab = open_tab(porch)
+  tab.press("w")
+  tab.set_storage_full(true)
+  for key in ["a", "d", "h", "ctrl+z"] { tab.press(key) }
+  expect drawn(tab, "wall") == "B1-B2 A2-B2"
+
+  tab.set_storage_full(false)
+  tab.press("s")
+  expect tab.stored(:unsent, "minotaur") == saved_porch("...#.#..#...", 1)
+}
+
 // These were recorded from the page as it was first published, as logic/published.tests explains.
 // That file runs as native code, and this test checks the JavaScript that players get.
 table published_numbers(which: Wing) -> Str {
