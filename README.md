@@ -14,18 +14,6 @@ been tried only in Chromium.
     stet prove          # proves the claims
     stet release        # writes the site to site/dist
 
-## Open questions
-
-- **Should an address open a morning that hasn’t come?** It does, though the arrows stop at today.
-  That lets a link cross time zones. It also lets someone play ahead, and a later change to the
-  setter could then alter a puzzle under their marks. The page could refuse any date after tomorrow.
-- **Should a hint that has lapsed stay away?** It comes back, uncounted, whenever the marks return to
-  what they were when you asked. That suits Undo, but may be unwelcome after starting over.
-- **Should a hint lapse when one of its own edges is marked wrongly?** It stays, since a click passes
-  through a wall on the way to an opening. Meanwhile its words may offer a walk through that wall.
-- **Should every dead end have an exhibit?** There are 15, so about one labyrinth in a hundred has a
-  bare dead end. The exhibits could repeat instead.
-
 ## Playing
 
 - Click between two rooms for a wall, again for an opening, and again to clear it. A right click
@@ -35,13 +23,59 @@ been tried only in Chromium.
 - The red thread follows her hand as far as your marks settle it, and snags where it would
   contradict the book, pass an opening by, or go through one twice in the same direction.
 - A hint points out a mistake, or else explains one deduction, which you can mark or have marked.
-- With the keyboard, the arrows choose a room, W, A, S and D mark its sides, and H gives a hint.
-- You win with all the walls or all the openings marked, and no false mark.
+- A hint stays while one of its own edges is marked wrongly, since a click passes through a wall on
+  the way to an opening. A lapsed hint returns, uncounted, whenever the marks go back to what they
+  were when you asked.
+- With the keyboard, the arrows choose a room, W, A, S and D mark its sides, and H gives a hint. C is
+  Suppose, K is Keep, X is Drop and O is Opposite. The letter keys need a Latin layout.
+- You win with all the walls or all the openings marked in ink, and no false mark. There are 15
+  exhibits, and none repeats, so a dead end may be bare.
 
 The date is your device’s, and earlier mornings stay open. Once you change the wing or the morning,
-the address names that puzzle. Marks and the count of hints are kept in your browser, and starting
-over doesn’t reset that count. Undo lasts until you reload or leave the puzzle, or another tab
-changes its marks.
+the address names that puzzle. An address may open a future morning, though the arrows stop at today.
+Marks and the count of hints are kept in your browser, and starting over doesn’t reset that count.
+Undo lasts until you reload or leave the puzzle, or another tab changes its marks, or begins or ends
+its supposition.
+
+### Chalk
+
+- Suppose begins a supposition. A puzzle has one at a time, and a solved puzzle has none. Marks made
+  during it are chalk, and no click, drag or key changes an inked edge. The thread, the tints, the
+  steps and the tally read ink and chalk alike.
+- The oldest chalk mark on the board is the premise. Switching between wall and opening keeps a
+  mark’s age, and a drag’s marks are made in the order crossed.
+- Keep inks all the chalk. Drop rubs it out, and leaves the ink exactly as it was. Opposite rubs it
+  out, and inks the opposite of the premise. With no chalk, only Drop is enabled.
+- Chalk never wins, and the minotaur gives no verdict on it. When there’s some chalk and enough marks
+  to finish, with no warning or snag, he invites you to keep them.
+- No hint can be asked for, followed, seen or counted during a supposition.
+- Beginning it and each way of ending it are one step of Undo and Redo. Start over also ends it.
+- It’s saved with its puzzle, and other tabs show it. Marks saved before there was chalk are ink.
+
+A tab can miss another’s save. It catches up as soon as you do something in it, and then:
+
+- If it missed the supposition, its ink stays, and replaces any chalk on that edge. Should that ink
+  solve the puzzle, the supposition is dropped. Its Suppose joins the one that’s there, and its Start
+  over leaves that one alone.
+- If it missed the end, its chalk is discarded, and its Keep, Drop and Opposite do nothing, even if
+  another supposition has begun.
+- If it only missed some marks, its Keep, Drop and Opposite act on the newest chalk. But Opposite
+  does nothing if the premise isn’t the one that the tab showed.
+- Its Undo and Redo don’t begin or end a supposition.
+
+### Warnings
+
+Supposing or not, the board flags every room where ink and chalk together break one of these:
+
+1. **A loop:** the room is on a ring of marked openings.
+2. **Sealed:** marked walls cut it off from the gate, even if every blank edge were open.
+3. **Its page:** it has more marked openings than lines, or too many walls ever to have enough. A
+   blot is a line, the gate is an opening, and the outer wall is a wall.
+
+The minotaur explains the first kind that’s broken, at its first room in reading order. A hint that’s
+showing comes before a warning, and a warning before anything else that he says. Warnings count as no
+hint, block no move, hide no number, and go when their cause does. They come only from the marks, the
+gate and what the pages show, and true marks never draw one.
 
 ## The rules that it keeps
 
