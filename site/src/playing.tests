@@ -1,7 +1,8 @@
 // What the page tests share.
 import test_tabs { BrowserTab, css, open_tab }
-import ./board/geometry { along, on_edge }
+import ./board/geometry { along, center, on_edge }
 import ./rules/grid { Grid }
+import ./rules/samples
 
 // This is the porch of January 8, 2027, with every step of its tour. Only A2, B2, C2 and B3 have
 // pages.
@@ -31,6 +32,36 @@ pub fn drag_through(tab: BrowserTab, points: [(F64, F64)]) {
 }
 
 pub fn click_at(tab: BrowserTab, x: F64, y: F64) { drag_through(tab, [(x, y)]) }
+
+// Points at an edge that's named by its two rooms, as in "A1-B1".
+fn point_at_edge(tab: BrowserTab, name: Str) {
+  (a, b) = (center(samples.room(name[..2])), center(samples.room(name[3..])))
+  tab.point_at(css("#board"), (a.x + b.x) / 2.0, (a.y + b.y) / 2.0)
+}
+
+// Clicks each of some edges in turn, as in "A1-B1 B1-B2".
+pub fn click_edges(tab: BrowserTab, names: Str) {
+  for name in names.words() {
+    point_at_edge(tab, name)
+    tab.pointer_down()
+    tab.pointer_up()
+  }
+}
+
+pub fn right_click_edges(tab: BrowserTab, names: Str) {
+  for name in names.words() {
+    point_at_edge(tab, name)
+    tab.right_click(css("#board"))
+  }
+}
+
+pub fn said(tab: BrowserTab) -> Text { tab.texts(css(".speech > *")).join(": ") }
+
+// Lists the flagged rooms in reading order.
+pub fn flagged(tab: BrowserTab) -> Text {
+  places = List.filled_by(tab.count(css("#board .flag")), i => i + 1)
+  places.filter_map(i => tab.attribute(css("#board > :nth-child({i} of .flag)"), "data-room")).join(" ")
+}
 
 // Lists the porch's edges that are drawn with a class, each by its two rooms, as in "A1-B1".
 pub fn drawn(tab: BrowserTab, class: Str) -> Text {

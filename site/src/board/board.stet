@@ -6,7 +6,7 @@ import ./geometry { Point }
 import ./gesture { Gesture, Spot, spot_at }
 import ./leaves { Leaves }
 import ./masonry { Floor, Gate, Walls }
-import ./overlays { Choice, Proposals, Spotlight }
+import ./overlays { Choice, Flags, Proposals, Spotlight }
 import ./workings { Workings }
 
 const main_button = 0
@@ -66,6 +66,7 @@ pub view Board() {
   >
     <Floor plan={@plan}/>
     <Gate gate={game.book.gate()}/>
+    <Flags floor={game.plan.grid} warnings={game.warnings}/>
     <Leaves book={game.book}/>
     <Choice chosen={game.chosen} book={game.book} known={game.thread}/>
     <Walls plan={@plan}/>
@@ -83,7 +84,8 @@ fn spoken(room: Room) -> Text {
   entries = game.book.page(room).map(entry => entry.map(step => "{step}") else "a blot")
   page = if entries.is_empty() { "no page" } else { entries.join(", ") }
   sides = Side.all.map(side => "{side.name} is {game.plan.mark(room.edge(side)).noun}")
-  "{room.name()}: {page}; {sides.join(", ")}."
+  flag = if game.warnings.any(it => it.room == room) { " It’s flagged." } else { "" }
+  "{room.name()}: {page}; {sides.join(", ")}.{flag}"
 }
 
 fn point_of(event: PointerEvent) -> Point {

@@ -13,6 +13,9 @@
   stroke-width: 1.5;
 }
 
+.flag rect { fill: #ffc2bd; }
+.flag path { fill: #e0484f; }
+
 .dimmed { fill: #3a160047; shape-rendering: crispEdges; }
 
 .proposal {

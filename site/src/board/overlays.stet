@@ -4,6 +4,7 @@ import ../rules/book { Book }
 import ../rules/grid { Grid, Room }
 import ../rules/plan { Mark }
 import ../rules/thread { Thread }
+import ../rules/warnings { Warning }
 import ./geometry { in_room, on_edge }
 
 // Frames the chosen room, and tints each room that's known to be in one of its branches.
@@ -29,6 +30,17 @@ pub view Choice(chosen: Room, book: Book, known: Thread) {
     transform={in_room(chosen)}
     d="M -33 -19 V -33 H -19 M 19 -33 H 33 V -19 M 33 19 V 33 H 19 M -19 33 H -33 V 19"
   />
+}
+
+// Flags each room that has a warning. It's drawn under the pages and the steps, so it hides none.
+pub view Flags(floor: Grid, warnings: [Warning]) {
+  for room in floor.rooms() key room.slot() {
+    if not warnings.any(it => it.room == room) { continue }
+    <g class="flag" data-room={room.name()} transform={in_room(room)}>
+      <rect x="-45" y="-45" width="90" height="90"/>
+      <path d="M -45 -45 h 27 l -27 27 Z M 45 -45 v 27 l -27 -27 Z M 45 45 h -27 l 27 -27 Z M -45 45 v -27 l 27 27 Z"/>
+    </g>
+  }
 }
 
 // Dims every room but those that a hint is about.

@@ -1,7 +1,8 @@
-// Puts a hint into words, and says which rooms it's about.
+// Puts a hint or a warning into words, and says which rooms a hint is about.
 import ../rules/book { Book, Branch }
 import ../rules/grid { Room }
 import ../rules/thread { Obstacle }
+import ../rules/warnings { Warning }
 import ./deduction { Move, Reason }
 import ./hint { Hint }
 
@@ -45,6 +46,32 @@ pub fn call_to_action(advice: Hint) -> Text {
   if openings > 0 { parts.push(openings.with_noun("opening", "openings")) }
   if walls > 0 { parts.push(walls.with_noun("wall", "walls")) }
   if parts.is_empty() { "Rub it out" } else { "Mark {parts.join(" and ")}" }
+}
+
+pub fn explain_warning(warning: Warning, book: Book) -> Explanation {
+  name = warning.room.name()
+  gate = if warning.room == book.gate().room { " with the gate" } else { "" }
+  match warning.fault {
+    :on_a_loop => Explanation {
+      title: "I build no loops",
+      text: "{name} is on a loop: your openings lead from it round a ring, and back again.",
+    }
+    :sealed => Explanation {
+      title: "I seal no rooms",
+      text: "{name} is sealed: your walls cut it off from the gate, even if every blank edge were open.",
+    }
+    :too_many_openings(marked, lines) => Explanation {
+      title: "Too many openings",
+      text: "{name} has {marked} openings{gate}, for {lines.with_noun("visit", "visits")} on its page. "
+        + "A room has one opening for each visit.",
+    }
+    :too_few_openings(at_most, lines) => Explanation {
+      title: "Too many walls",
+      text: "{name} has {lines.with_noun("visit", "visits")} on its page, "
+        + "and your walls leave it at most {at_most.with_noun("opening", "openings")}{gate}. "
+        + "A room has one opening for each visit.",
+    }
+  }
 }
 
 fn explain_reason(reason: Reason, book: Book) -> Explanation {

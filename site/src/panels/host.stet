@@ -1,10 +1,11 @@
-// The minotaur, who welcomes the player and gives the hints.
+// The minotaur, who welcomes the player and gives the hints and the warnings.
 import icons { Icon }
 import ../logic/wording { Explanation }
 import ../state/game
 
 pub view Host() {
-  live speech = game.explanation else small_talk()
+  live warning = game.warnings.first().map(it => wording.explain_warning(it, game.book))
+  live speech = game.explanation else @warning else small_talk()
 
   <section class="host" aria-label="The minotaur">
     <img src="/minotaur.svg" alt="" width="88" height="88"/>

@@ -1,9 +1,9 @@
-import test_tabs { BrowserTab, css, open_tab }
-import ../playing { choose_wing, click_at, drag_through, drawn, porch, solve_porch }
+import test_tabs { css, open_tab }
+import ../playing {
+  choose_wing, click_at, click_edges, drag_through, drawn, porch, said, solve_porch,
+}
 
 with test_tabs
-
-fn said(tab: BrowserTab) -> Text { tab.texts(css(".speech > *")).join(": ") }
 
 test "a hint explains itself and lights its rooms, and marks nothing until it's accepted" {
   tab = open_tab(porch)
@@ -90,8 +90,10 @@ test "the minotaur says so when the thread snags, or enough walls are marked but
   drag_through(tab, [(150.0, 250.0), (50.0, 250.0)])
   expect tab.is_visible("The thread has snagged")
   tab.click("Undo")
-  drag_through(tab, [(0.0, 100.0), (300.0, 100.0)])
+  click_edges(tab, "A1-B1 C1-C2 B3-C3")
   expect tab.is_visible("Take your time")
   click_at(tab, 100.0, 250.0)
   expect tab.is_visible("A fine try, but not my maze")
+  click_edges(tab, "A1-A2")
+  expect tab.is_visible("I seal no rooms")
 }

@@ -11,6 +11,7 @@ import ../logic/wording
 import ../rules/grid { Edge, Room }
 import ../rules/plan { Mark, Plan }
 import ../rules/thread { Thread }
+import ../rules/warnings { warnings_for }
 
 // This is what's saved of one puzzle. The puzzle itself is set again from its date and its wing.
 data Work { marks: Text = "", hints: u32 = 0, is_solved: Bool = false }
@@ -42,6 +43,7 @@ pub live book = @puzzle.book
 pub live blank_plan = Plan(@book.grid(), @book.gate())
 pub live plan = @blank_plan.with_symbols(@work.marks)
 pub live thread = Thread(@book, @plan)
+pub live warnings = warnings_for(@book, @plan)
 pub live is_solved = @plan.solves(@puzzle.tour.maze)
 
 pub live solved_wings = Wing.all.filter(it => work_on(it).is_solved)
