@@ -112,3 +112,10 @@ pub fn Grid.inner_edges(self) -> List<Edge> {
     .flat_map(room => [room.edge(:east), room.edge(:south)])
     .filter(edge => @across(edge) is not none)
 }
+
+// Returns an edge as `inner_edges` lists it, or none if it isn't between two rooms.
+pub fn Grid.as_listed(self, edge: Edge) -> Edge? {
+  if not @has(edge.room) { return none }
+  other_side = try @across(edge)
+  if edge.side is :east | :south { edge } else { other_side }
+}

@@ -1,0 +1,93 @@
+// All of the player's marks: the plan in ink, and the chalk of a supposition.
+import ./grid { Edge }
+import ./plan { Mark, Plan }
+
+pub data Stroke { edge: Edge, mark: Mark }
+
+pub type Ending = keep | drop | opposite
+
+// The chalk is listed oldest first.
+pub type Draft {
+  pub readonly ink: Plan,
+  pub readonly is_supposing: Bool = false,
+  pub readonly chalk: List<Stroke> = [],
+}
+
+pub fn Draft.new(take ink: Plan) -> Draft { Draft { ink } }
+
+pub fn Draft.premise(self) -> Stroke? { @chalk.first() }
+
+// The ink and the chalk together.
+pub fn Draft.plan(self) -> Plan {
+  var plan = copy @ink
+  for stroke in @chalk { plan.set(stroke.edge, stroke.mark) }
+  plan
+}
+
+pub fn Draft.chalk_on(self, edge: Edge) -> Stroke? {
+  listed = try @ink.grid.as_listed(edge)
+  @chalk.first_where(stroke => stroke.edge == listed)
+}
+
+pub fn Draft.mark(self, edge: Edge) -> Mark { @chalk_on(edge)?.mark else @ink.mark(edge) }
+
+// Marks in chalk during a supposition, and otherwise in ink.
+pub fn Draft.set(edit self, edge: Edge, mark: Mark) {
+  if not @is_supposing { return @ink.set(edge, mark) }
+
+  listed = @ink.grid.as_listed(edge) else return
+  if @ink.mark(listed) != :blank { return }
+
+  if @chalk.find_where(stroke => stroke.edge == listed) is some(age) {
+    if mark == :blank { _ = @chalk.remove(age) } else { @chalk[age].mark = mark }
+  } else if mark != :blank {
+    @chalk.push(Stroke { edge: listed, mark })
+  }
+}
+
+pub fn Draft.supposing(self) -> Draft { Draft { ..self, is_supposing: true } }
+
+pub fn Draft.can_end(self, ending: Ending) -> Bool {
+  @is_supposing and (ending == :drop or not @chalk.is_empty())
+}
+
+pub fn Draft.ended(self, ending: Ending) -> Draft {
+  require @can_end(ending)
+
+  match ending {
+    :keep => Draft(@plan())
+    :drop => Draft(@ink)
+    :opposite => {
+      var ink = copy @ink
+      ink.set(@chalk[0].edge, if @chalk[0].mark == :wall { :open } else { :wall })
+      Draft(ink)
+    }
+  }
+}
+
+// A supposition is saved as a word for each chalk mark, oldest first, such as "#0 o11". That's the
+// mark's symbol, and its edge's place in `Grid.inner_edges`.
+pub fn Draft.chalk_words(self) -> Text? {
+  if not @is_supposing { return none }
+
+  edges = @ink.grid.inner_edges()
+  @chalk
+    .map(
+      it => "{Char(it.mark.symbol)}{edges.find(it.edge) else panic("chalk is on a listed edge")}"
+    )
+    .join(" ")
+}
+
+// A word that can't be read is ignored, and so is one for an inked edge.
+pub fn Draft.read(take ink: Plan, chalk_words: Str?) -> Draft {
+  words = chalk_words else return Draft(ink)
+  edges = ink.grid.inner_edges()
+  var draft = Draft(ink).supposing()
+  for word in words.bytes.words() {
+    mark = Mark.all.first_where(it => it.symbol == word[0]) else continue
+    place = word[1..].utf8_lossy().to_int() else continue
+    draft.set(edges.get(place) else continue, mark)
+  }
+
+  draft
+}
