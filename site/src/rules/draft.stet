@@ -65,6 +65,33 @@ pub fn Draft.ended(self, ending: Ending) -> Draft {
   }
 }
 
+// Repeats the change from `before` to `after` on a draft that another tab may have changed.
+pub fn Draft.with_change(self, before: Draft, after: Draft) -> Draft {
+  require before.ink.grid == @ink.grid and after.ink.grid == @ink.grid
+
+  if self == before { return after }
+
+  // To begin or end a supposition here could ink, or wipe, chalk that the player hasn't seen.
+  if before.is_supposing != after.is_supposing { return self }
+
+  if not before.is_supposing {
+    ink = @ink.with_change(before.ink, after.ink)
+    return Draft { ..self, ink, chalk: @chalk.filter(stroke => ink.mark(stroke.edge) == :blank) }
+  }
+
+  if not @is_supposing { return self }
+  var draft = self
+  for stroke in before.chalk {
+    if after.chalk_on(stroke.edge) is none { draft.set(stroke.edge, :blank) }
+  }
+
+  for stroke in after.chalk {
+    if not before.chalk.has(stroke) { draft.set(stroke.edge, stroke.mark) }
+  }
+
+  draft
+}
+
 // A supposition is saved as a word for each chalk mark, oldest first, such as "#0 o11". That's the
 // mark's symbol, and its edge's place in `Grid.inner_edges`.
 pub fn Draft.chalk_words(self) -> Text? {

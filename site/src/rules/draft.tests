@@ -34,6 +34,33 @@ test "chalk is saved in order, and what can't be read or is inked is ignored" {
   expect Draft.read(ink, "").is_supposing and not Draft.read(ink, none).is_supposing
 }
 
+// Reads the first few edges' ink, and the chalk.
+fn draft_of(ink: Str, chalk: Str?) -> Draft {
+  Draft.read(small_plan().with_symbols(ink.pad_end(12, fill: '.')), chalk)
+}
+
+test "ink from a tab that missed the supposition stays, and replaces the chalk on its edge" {
+  merged = draft_of("", "#0 #2").with_change(draft_of("", none), draft_of("o", none))
+  expect merged == draft_of("o", "#2")
+}
+
+test "chalk from a tab that missed some marks is the newest, and spares them" {
+  (before, after) = (draft_of("", "#0 #1 #2"), draft_of("", "o0 #2 #4 #5"))
+  expect draft_of("....o", "#0 #1 o2 #3").with_change(before, after)
+    == draft_of("....o", "o0 o2 #3 #5")
+}
+
+test "a tab that missed the end changes nothing, by chalking or by ending it again" {
+  (ended, before) = (draft_of(each("", "o"), none), draft_of("", "#0"))
+  expect ended.with_change(before, draft_of("", "#0 #1")) == ended
+  expect ended.with_change(before, before.ended(each(Ending.all))) == ended
+}
+
+test "a tab that missed nothing gets just what it asked for, such as its premise back" {
+  (before, after) = (draft_of("", "#1"), draft_of("", "#0 #1"))
+  expect before.with_change(before, after) == after
+}
+
 // There are few edges, so that steps often name the same one.
 type Place = Int where 0 <= it < 4
 type Step = mark(place: Place, is_from_behind: Bool, mark: Mark) | suppose | end(Ending)
