@@ -61,7 +61,7 @@ h1 {
 .play-area {
   display: grid;
   gap: 0.5rem;
-  width: min(100%, max(26rem, 100dvh - 14.75rem));
+  width: min(100%, max(26rem, 100dvh - 17.5rem));
   margin: 0.5rem auto 0;
 }
 

@@ -60,7 +60,9 @@ pub fn said(tab: BrowserTab) -> Text { tab.texts(css(".speech > *")).join(": ") 
 // Lists the flagged rooms in reading order.
 pub fn flagged(tab: BrowserTab) -> Text {
   places = List.filled_by(tab.count(css("#board .flag")), i => i + 1)
-  places.filter_map(i => tab.attribute(css("#board > :nth-child({i} of .flag)"), "data-room")).join(" ")
+  places
+    .filter_map(i => tab.attribute(css("#board > :nth-child({i} of .flag)"), "data-room"))
+    .join(" ")
 }
 
 // Lists the porch's edges that are drawn with a class, each by its two rooms, as in "A1-B1".
@@ -76,6 +78,29 @@ pub fn drawn(tab: BrowserTab, class: Str) -> Text {
   }
 
   names.join(" ")
+}
+
+// Lists every mark on the porch, as in "wall A1-B1; chalk-open B2-C2 B2-B3; premise B2-C2".
+pub fn marks(tab: BrowserTab) -> Text {
+  // The floor is paved under a chalk opening too.
+  chalked = drawn(tab, "chalk-open")
+  paved = drawn(tab, "opening")
+  kinds = [
+    ("wall", drawn(tab, "wall")),
+    ("open", paved.words().list().filter(name => not chalked.contains(name)).join(" ")),
+    ("chalk-wall", drawn(tab, "chalk-wall")),
+    ("chalk-open", chalked),
+    ("premise", drawn(tab, "premise")),
+  ]
+  kinds.filter(kind => not kind.1.is_empty()).map(kind => "{kind.0} {kind.1}").join("; ")
+}
+
+pub fn enabled_chalk_buttons(tab: BrowserTab) -> Text {
+  tab.texts(css(".chalk-buttons button:not([disabled])")).join(" ")
+}
+
+pub fn press_keys(tab: BrowserTab, keys: Str) {
+  for key in keys.words() { tab.press(key) }
 }
 
 pub fn solve_porch(tab: BrowserTab) {

@@ -2,6 +2,7 @@
 import ../rules/grid { Room, Side }
 import ../state/game
 import ../state/keys
+import ./chalk { Chalk }
 import ./geometry { Point }
 import ./gesture { Gesture, Spot, spot_at }
 import ./leaves { Leaves }
@@ -18,8 +19,8 @@ pub view Board() {
   var press: Press? = none
   var hovered: Spot? = none
 
-  // A drag shows as it goes, but becomes part of the plan only when it's let go.
-  live plan = if @press is some(held) { held.gesture.drawn_on(game.plan) } else { game.plan }
+  // A drag shows as it goes, but becomes part of the draft only when it's let go.
+  live draft = if @press is some(held) { held.gesture.drawn_on(game.draft) } else { game.draft }
 
   fn begin(event: PointerEvent) {
     // A second finger is a pinch or a slip, so it calls off the first one's drag.
@@ -45,7 +46,7 @@ pub view Board() {
     match held.gesture.tapped(point_of(event)) {
       some(:edge(edge)) => game.cycle(edge)
       some(:room(room)) => game.choose(room)
-      none => game.change_plan(held.gesture.drawn_on(game.plan))
+      none => game.change_draft(held.gesture.drawn_on(game.draft))
     }
   }
 
@@ -64,12 +65,13 @@ pub view Board() {
     on.pointerleave={@hovered = none}
     on.contextmenu={event.prevent_default()}
   >
-    <Floor plan={@plan}/>
+    <Floor plan={@draft.plan()}/>
     <Gate gate={game.book.gate()}/>
     <Flags floor={game.plan.grid} warnings={game.warnings}/>
     <Leaves book={game.book}/>
     <Choice chosen={game.chosen} book={game.book} known={game.thread}/>
-    <Walls plan={@plan}/>
+    <Walls plan={@draft.ink}/>
+    <Chalk strokes={@draft.chalk}/>
     <Workings known={game.thread} book={game.book} plan={game.plan}/>
     if game.explanation is some(about) { <Spotlight floor={game.plan.grid} rooms={about.rooms}/> }
     if game.hint is some(advice) { <Proposals findings={advice.findings()}/> }

@@ -1,6 +1,7 @@
 // Works out what a press, a drag and a release on the board mean.
+import ../rules/draft { Draft }
 import ../rules/grid { Edge, Grid, Room, Side }
-import ../rules/plan { Mark, Plan }
+import ../rules/plan { Mark }
 import ./geometry { Point, center, room_width }
 
 // A press this near a room's center is on the room, and any other is on its nearest edge.
@@ -82,10 +83,10 @@ pub fn Gesture.tapped(self, point: Point) -> Spot? {
 }
 
 // A drag only fills in blanks, so it can't spoil the marks that it crosses.
-pub fn Gesture.drawn_on(self, take plan: Plan) -> Plan {
+pub fn Gesture.drawn_on(self, take draft: Draft) -> Draft {
   for edge in @swept {
-    if plan.mark(edge) == :blank { plan.set(edge, @mark) }
+    if draft.mark(edge) == :blank { draft.set(edge, @mark) }
   }
 
-  plan
+  draft
 }

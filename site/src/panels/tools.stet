@@ -2,6 +2,7 @@
 import icons { Icon }
 import widgets/dialog
 import ../finale/replay { Controls }
+import ../rules/draft { Draft, Ending }
 import ../state/game
 
 pub view Tools() {
@@ -30,13 +31,47 @@ pub view Tools() {
         class="ghost icon"
         aria-label="Start over"
         data-tip="Start over"
-        disabled={game.plan == game.blank_plan}
+        disabled={game.draft == Draft(game.blank_plan)}
         on.click={await start_over()}
       >
         <Icon name={icons.eraser}/>
       </button>
     </div>
   </div>
+  if not game.is_solved { <ChalkButtons/> }
+}
+
+// All four always show, so that none appears under a finger that has just pressed another.
+view ChalkButtons() {
+  <div class="chalk-buttons" role="group" aria-label="Chalk">
+    <button
+      data-tip="Mark in chalk"
+      data-tip-keys="C"
+      disabled={game.draft.is_supposing}
+      on.click={game.suppose()}
+    >
+      "Suppose"
+    </button>
+    <End ending={:keep} label="Keep" tip="Ink all the chalk" shortcut="K"/>
+    <End ending={:drop} label="Drop" tip="Rub out the chalk" shortcut="X"/>
+    <End
+      ending={:opposite}
+      label="Opposite"
+      tip="Ink the premise’s opposite"
+      shortcut="O"
+    />
+  </div>
+}
+
+view End(ending: Ending, label: Str, tip: Str, shortcut: Str) {
+  <button
+    data-tip={tip}
+    data-tip-keys={shortcut}
+    disabled={not game.draft.can_end(ending)}
+    on.click={game.end_supposition(ending)}
+  >
+    {label}
+  </button>
 }
 
 view Tally() {
@@ -51,6 +86,6 @@ view Tally() {
 
 fn start_over() {
   if await dialog.confirm("Rub out all your marks?", accept: "Rub them out", is_destructive: true) {
-    game.change_plan(game.blank_plan)
+    game.start_over()
   }
 }

@@ -8,13 +8,15 @@ import extra/undo
 import ../logic/hint { Hint, hint_for }
 import ../logic/puzzle { Puzzle, Wing }
 import ../logic/wording
+import ../rules/draft { Draft, Ending }
 import ../rules/grid { Edge, Room }
 import ../rules/plan { Mark, Plan }
 import ../rules/thread { Thread }
 import ../rules/warnings { warnings_for }
 
 // This is what's saved of one puzzle. The puzzle itself is set again from its date and its wing.
-data Work { marks: Text = "", hints: u32 = 0, is_solved: Bool = false }
+// The marks are the ink, and the chalk is none unless there's a supposition.
+data Work { marks: Text = "", chalk: Text? = none, hints: u32 = 0, is_solved: Bool = false }
 Work is Json
 
 data Progress { puzzles: Map<Text, Work> = Map() }
@@ -27,8 +29,8 @@ pub var day = Date.parse(router.query("day") else "") else local_today()
 pub var wing = Wing.from_name(router.query("wing") else "") else Wing.courtyard
 var last_chosen: Room? = none
 var asked: Asked? = none
-var history = undo.History<Plan>.new()
-var last_kept: Plan? = none
+var history = undo.History<Draft>.new()
+var last_kept: Draft? = none
 
 // This is the one area that outlasts a killed browser.
 live progress = storage.slot("minotaur", Progress {}, area: :unsent)
@@ -41,15 +43,16 @@ live work = work_on(@wing)
 pub live puzzle = Puzzle(@day, @wing)
 pub live book = @puzzle.book
 pub live blank_plan = Plan(@book.grid(), @book.gate())
-pub live plan = @blank_plan.with_symbols(@work.marks)
+pub live draft = Draft.read(@blank_plan.with_symbols(@work.marks), @work.chalk)
+pub live plan = @draft.plan()
 pub live thread = Thread(@book, @plan)
 pub live warnings = warnings_for(@book, @plan)
-pub live is_solved = @plan.solves(@puzzle.tour.maze)
+pub live is_solved = @draft.ink.solves(@puzzle.tour.maze)
 
 pub live solved_wings = Wing.all.filter(it => work_on(it).is_solved)
 
-// Undo mustn't erase what another tab has done since, so it needs the plan as this tab left it.
-live is_as_left = @last_kept == @plan
+// Undo mustn't erase what another tab has done since, so it needs the draft as this tab left it.
+live is_as_left = @last_kept == @draft
 pub live can_undo = @is_as_left and @history.can_undo()
 pub live can_redo = @is_as_left and @history.can_redo()
 
@@ -93,37 +96,47 @@ pub fn choose(room: Room) { @last_chosen = room }
 
 pub fn mark(edge: Edge, new_mark: Mark) {
   if @is_solved { return }
-  var marked = copy @plan
+  var marked = copy @draft
   marked.set(edge, new_mark)
-  change_plan(marked)
+  change_draft(marked)
 }
 
 pub fn cycle(edge: Edge) { mark(edge, @plan.mark(edge).next()) }
 
+pub fn suppose() {
+  if not @is_solved { change_draft(@draft.supposing()) }
+}
+
+pub fn end_supposition(ending: Ending) {
+  if @draft.can_end(ending) { change_draft(@draft.ended(ending)) }
+}
+
+pub fn start_over() { change_draft(Draft(@blank_plan)) }
+
 // However much changes, it's one step to undo.
-pub fn change_plan(changed: Plan) {
-  if changed == @plan { return }
+pub fn change_draft(changed: Draft) {
+  if changed == @draft { return }
   if not @is_as_left { @history.clear() }
-  @history.record(@plan)
+  @history.record(@draft)
   keep(changed)
 }
 
 pub fn undo_change() {
-  var earlier = copy @plan
+  var earlier = copy @draft
   if @can_undo and @history.undo(edit earlier) { keep(earlier) }
 }
 
 pub fn redo_change() {
-  var later = copy @plan
+  var later = copy @draft
   if @can_redo and @history.redo(edit later) { keep(later) }
 }
 
 // Asks for a hint, or follows the one that's showing.
 pub fn use_hint() {
   advice = @hint else return ask_for_hint()
-  var marked = copy @plan
+  var marked = copy @draft
   for finding in advice.findings() { marked.set(finding.edge, finding.mark) }
-  change_plan(marked)
+  change_draft(marked)
 }
 
 fn ask_for_hint() {
@@ -139,13 +152,14 @@ fn ask_for_hint() {
 }
 
 // This tab may have missed another's save, so only its change is made to the marks that are saved.
-fn keep(changed: Plan) {
+fn keep(changed: Draft) {
   (name, so_far) = (saved_name(@wing), @work)
-  (blank, before, maze) = (@blank_plan, @plan, @puzzle.tour.maze)
+  (blank, before, maze) = (@blank_plan, @draft, @puzzle.tour.maze)
   @progress.change(it => {
     edit saved = it.puzzles.get_or_insert(name, so_far)
-    latest = blank.with_symbols(saved.marks).with_change(before, changed)
-    (saved.marks, saved.is_solved) = (latest.symbols(), latest.solves(maze))
+    latest = Draft.read(blank.with_symbols(saved.marks), saved.chalk).with_change(before, changed)
+    (saved.marks, saved.is_solved) = (latest.ink.symbols(), latest.ink.solves(maze))
+    saved.chalk = latest.chalk_words()
   })
 
   @last_kept = changed

@@ -1,9 +1,10 @@
 // The keyboard's commands.
 import widgets/shortcuts { Command }
+import ../rules/draft { Ending }
 import ../rules/grid { Side }
 import ./game
 
-pub type Order = move(Side) | cycle(Side) | hint | undo | redo
+pub type Order = move(Side) | cycle(Side) | hint | suppose | end(Ending) | undo | redo
 
 // These work only while the board has the focus, so that the arrows can still scroll and change
 // tabs.
@@ -20,6 +21,10 @@ pub const anywhere: List<Command<Order>> = [
   Command { id: :cycle(:south), label: "Mark its bottom side", keys: "s" },
   Command { id: :cycle(:east), label: "Mark its right side", keys: "d" },
   Command { id: :hint, label: "Ask for a hint, or follow it", keys: "h" },
+  Command { id: :suppose, label: "Suppose, in chalk", keys: "c" },
+  Command { id: :end(:keep), label: "Keep the chalk", keys: "k" },
+  Command { id: :end(:drop), label: "Drop the chalk", keys: "x" },
+  Command { id: :end(:opposite), label: "Ink the opposite of the premise", keys: "o" },
   Command { id: :undo, label: "Undo", keys: "mod+z" },
   Command { id: :redo, label: "Redo", keys: "mod+shift+z" },
 ]
@@ -36,6 +41,8 @@ pub fn press(event: KeyEvent, commands: [Command<Order>]) {
     :cycle(_) | :hint if event.repeat => {}
     :cycle(side) => game.cycle(game.chosen.edge(side))
     :hint => game.use_hint()
+    :suppose => game.suppose()
+    :end(ending) => game.end_supposition(ending)
     :undo => game.undo_change()
     :redo => game.redo_change()
   }
