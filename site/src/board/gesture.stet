@@ -61,16 +61,21 @@ pub fn Gesture.move_to(edit self, point: Point) {
   // A quick drag may skip stops. A straight line is filled in, but a diagonal could have gone
   // either way.
   if goal.row == @stop.row {
-    for column in min(goal.column, @stop.column)..max(goal.column, @stop.column) {
+    for column in crossed(@stop.column, goal.column) {
       @sweep(column, goal.row, if @mark == :open { :east } else { :north })
     }
   } else if goal.column == @stop.column {
-    for row in min(goal.row, @stop.row)..max(goal.row, @stop.row) {
+    for row in crossed(@stop.row, goal.row) {
       @sweep(goal.column, row, if @mark == :open { :south } else { :west })
     }
   }
 
   (@stop, @pressed) = (goal, none)
+}
+
+// Lists the stretches between two stops in the order that they're crossed, each by its lower end.
+fn crossed(from: Int, to: Int) -> List<Int> {
+  List.filled_by((to - from).abs(), i => if from < to { from + i } else { from - 1 - i })
 }
 
 fn Gesture.sweep(edit self, column: Int, row: Int, side: Side) {
