@@ -1,5 +1,5 @@
 // The board that the player marks.
-import ../rules/grid { Room, Side }
+import ../rules/grid { Edge, Room, Side }
 import ../state/game
 import ../state/keys
 import ./chalk { Chalk }
@@ -85,9 +85,14 @@ pub view Board() {
 fn spoken(room: Room) -> Text {
   entries = game.book.page(room).map(entry => entry.map(step => "{step}") else "a blot")
   page = if entries.is_empty() { "no page" } else { entries.join(", ") }
-  sides = Side.all.map(side => "{side.name} is {game.plan.mark(room.edge(side)).noun}")
+  sides = Side.all.map(side => "{side.name} is {spoken_mark(room.edge(side))}")
   flag = if game.warnings.any(it => it.room == room) { " It’s flagged." } else { "" }
   "{room.name()}: {page}; {sides.join(", ")}.{flag}"
+}
+
+fn spoken_mark(edge: Edge) -> Text {
+  stroke = game.draft.chalk_on(edge) else return game.plan.mark(edge).noun
+  "{stroke.mark.noun} in chalk{if stroke == game.draft.premise() { " (the premise)" } else { "" }}"
 }
 
 fn point_of(event: PointerEvent) -> Point {

@@ -15,7 +15,7 @@ pub view Host() {
     </div>
     <div class="row">
       if not game.is_solved {
-        <button class="primary" on.click={game.use_hint()}>
+        <button class="primary" disabled={game.draft.is_supposing} on.click={game.use_hint()}>
           if game.hint is some(advice) {
             {wording.call_to_action(advice)}
           } else {
@@ -42,6 +42,7 @@ fn small_talk() -> Explanation {
     }
   }
 
+  if game.draft.is_supposing { return about_the_chalk() }
   if game.plan.is_full() {
     return Explanation {
       title: "A fine try, but not my maze",
@@ -61,6 +62,29 @@ fn small_talk() -> Explanation {
     title: "Take your time",
     text: "The red thread follows her hand as far as your marks allow. To mark faster, drag through "
       + "rooms to open a path, or from corner to corner to build a wall.",
+  }
+}
+
+// He gives no verdict on chalk, so this says the same whether it's true or false.
+fn about_the_chalk() -> Explanation {
+  premise = game.draft.premise() else return Explanation {
+    title: "Suppose away",
+    text: "Your marks are chalk for now, and your ink is safe. The first is your premise. "
+      + "Follow it, and see whether something breaks.",
+  }
+
+  if game.plan.is_full() {
+    return Explanation {
+      title: "Will you keep them?",
+      text: "That’s enough marks to finish, but I don’t judge chalk. Keep them, and I’ll have a look.",
+    }
+  }
+
+  beyond = game.plan.grid.across(premise.edge) else panic("only inner edges can be marked")
+  Explanation {
+    title: "Just supposing",
+    text: "Your premise is {premise.mark.noun} between {premise.edge.room.name()} and {beyond.room.name()}. "
+      + "If it leads to something that breaks, ink its opposite.",
   }
 }
 

@@ -1,6 +1,7 @@
 import test_tabs { css, open_tab }
 import ../playing {
-  choose_wing, click_at, click_edges, drag_through, drawn, porch, said, solve_porch,
+  choose_wing, click_at, click_edges, drag_through, drawn, marks, porch, press_keys, said,
+  solve_porch,
 }
 
 with test_tabs
@@ -96,4 +97,47 @@ test "the minotaur says so when the thread snags, or enough walls are marked but
   expect tab.is_visible("A fine try, but not my maze")
   click_edges(tab, "A1-A2")
   expect tab.is_visible("I seal no rooms")
+}
+
+test "chalk gets no verdict, true or false, and wins only once it's kept" {
+  set_time_limit(120s)
+  (first_wall, verdict) = each(("A1-A2", "without a single hint"), ("A1-B1", "not my maze"))
+  tab = open_tab(porch)
+  tab.click("Suppose")
+  expect said(tab).starts_with("Suppose away")
+  click_edges(tab, "C1-C2 {first_wall} A3-B3")
+  expect said(tab).contains("Your premise is a wall between C1 and C2.")
+
+  click_edges(tab, "B3-C3")
+  tab.press("h")
+  expect tab.count(css("#replay, small.solved, .proposal")) == 0
+  expect said(tab).starts_with("Will you keep them?")
+  tab.click("Keep")
+  expect said(tab).contains(verdict)
+}
+
+test "he invites nobody to keep a snag, a warning or no chalk at all" {
+  set_time_limit(120s)
+  tab = open_tab(porch)
+  click_edges(tab, "A1-B1 C1-C2 A2-A3 B3-C3")
+  tab.press("c")
+  expect said(tab).starts_with("Suppose away")
+  click_edges(tab, "A3-B3")
+  expect said(tab).starts_with("I seal no rooms")
+  click_edges(tab, "A3-B3")
+  expect said(tab).starts_with("The thread has snagged")
+}
+
+test "no hint is seen, followed, asked for or counted during a supposition" {
+  tab = open_tab(porch)
+  press_keys(tab, "h")
+  expect tab.count(css(".proposal")) == 4
+  press_keys(tab, "c h h w h")
+  expect tab.count(css(".proposal, .dimmed")) == 0 and tab.is_disabled("Ask for a hint")
+  expect marks(tab) == "chalk-wall B1-B2; premise B1-B2"
+
+  press_keys(tab, "x")
+  expect tab.is_visible("Mark 4 openings")
+  solve_porch(tab)
+  expect said(tab).contains("You mapped the Porch with 1 hint.")
 }

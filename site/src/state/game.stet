@@ -60,7 +60,7 @@ pub live next_wing = Wing.all
   .filter(it => not @solved_wings.has(it))
   .min_by(it => (Int(it) - Int(@wing)).floor_mod(Wing.all.size))
 
-pub live hint = if @asked is some(asked) and not @is_solved {
+pub live hint = if @asked is some(asked) and not @is_solved and not @draft.is_supposing {
   asked.advice.remaining(asked.plan, @plan)
 } else {
   none
@@ -143,7 +143,7 @@ fn ask_for_hint() {
   // A hint for marks that are out of date would be counted, and then lapse unseen.
   @progress.read_again()
 
-  if @is_solved { return }
+  if @is_solved or @draft.is_supposing { return }
   advice = hint_for(@puzzle, @plan) else panic("an unsolved plan always has a hint")
   if advice is :next(step) { choose(step.reason.room()) }
   @asked = Asked { advice, plan: @plan }

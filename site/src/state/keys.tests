@@ -1,5 +1,5 @@
 import test_tabs { css, open_tab }
-import ../playing { drawn, porch }
+import ../playing { drawn, porch, press_keys }
 
 with test_tabs
 
@@ -32,4 +32,13 @@ test "a held key marks once, or asks for one hint" {
   }
 
   expect drawn(tab, "wall") == "B1-B2" and tab.is_visible("Rub it out")
+}
+
+test "chalk and the premise are read out" {
+  tab = open_tab(porch)
+  press_keys(tab, "s s c d d a a")
+  expect tab.texts(css("#spoken")) == [
+    "B2: 2, 6, 12, 16; north is unmarked, east is an opening in chalk (the premise), "
+      + "south is an opening, west is an opening in chalk.",
+  ]
 }
