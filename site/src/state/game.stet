@@ -16,7 +16,14 @@ import ../rules/warnings { warnings_for }
 
 // This is what's saved of one puzzle. The puzzle itself is set again from its date and its wing.
 // The marks are the ink, and the chalk is none unless there's a supposition.
-data Work { marks: Text = "", chalk: Text? = none, hints: u32 = 0, is_solved: Bool = false }
+data Work {
+  marks: Text = "",
+  chalk: Text? = none,
+  // This tells a tab that its supposition is over, even if another has begun.
+  suppositions_ended: u32 = 0,
+  hints: u32 = 0,
+  is_solved: Bool = false,
+}
 Work is Json
 
 data Progress { puzzles: Map<Text, Work> = Map() }
@@ -104,14 +111,33 @@ pub fn mark(edge: Edge, new_mark: Mark) {
 pub fn cycle(edge: Edge) { mark(edge, @plan.mark(edge).next()) }
 
 pub fn suppose() {
+  // Another tab may have begun one, or solved the puzzle.
+  @progress.read_again()
+
   if not @is_solved { change_draft(@draft.supposing()) }
 }
 
 pub fn end_supposition(ending: Ending) {
+  premise = @draft.premise()
+  if not @draft.can_end(ending) or not is_still_supposing() { return }
+  if ending == :opposite and @draft.premise() != premise { return }
   if @draft.can_end(ending) { change_draft(@draft.ended(ending)) }
 }
 
-pub fn start_over() { change_draft(Draft(@blank_plan)) }
+// Like any other change, this spares the ink of a save that this tab missed.
+pub fn start_over() {
+  seen = Draft(@draft.ink)
+  rest = if is_still_supposing() { @draft.ended(:drop) } else { @draft }
+  change_draft(rest.with_change(seen, Draft(@blank_plan)))
+}
+
+// If this tab shows a supposition, catches up with any missed save, and says whether it's going on.
+fn is_still_supposing() -> Bool {
+  if not @draft.is_supposing { return false }
+  ended = @work.suppositions_ended
+  @progress.read_again()
+  @draft.is_supposing and @work.suppositions_ended == ended
+}
 
 // However much changes, it's one step to undo.
 pub fn change_draft(changed: Draft) {
@@ -157,9 +183,15 @@ fn keep(changed: Draft) {
   (blank, before, maze) = (@blank_plan, @draft, @puzzle.tour.maze)
   @progress.change(it => {
     edit saved = it.puzzles.get_or_insert(name, so_far)
+    if before.is_supposing and saved.suppositions_ended != so_far.suppositions_ended { return }
+
     latest = Draft.read(blank.with_symbols(saved.marks), saved.chalk).with_change(before, changed)
     (saved.marks, saved.is_solved) = (latest.ink.symbols(), latest.ink.solves(maze))
-    saved.chalk = latest.chalk_words()
+
+    // Ink from a tab that missed the supposition may win, and a solved puzzle has none.
+    chalk = if saved.is_solved { none } else { latest.chalk_words() }
+    if saved.chalk is not none and chalk is none { saved.suppositions_ended += 1 }
+    saved.chalk = chalk
   })
 
   @last_kept = changed

@@ -1,0 +1,123 @@
+// A supposition in two tabs at once.
+import test_tabs { BrowserTab, open_tab }
+import ../playing {
+  click_edges, enabled_chalk_buttons, marks, porch, press_keys, right_click_edges, said,
+}
+
+with test_tabs
+
+// These are in different browsers, so that `save_unheard` decides what each one misses.
+fn deaf_tabs() -> (BrowserTab, BrowserTab) { (open_tab(porch), open_tab(porch, browser: "other")) }
+
+fn save_unheard(from: BrowserTab, to: BrowserTab) {
+  saved = from.stored(:unsent, "minotaur") else panic("nothing was saved")
+  to.store(:unsent, "minotaur", saved, is_heard: false)
+}
+
+// The second tab shows what the first's `seen` keys did, and misses what its `missed` keys do.
+fn tab_that_missed(seen: Str, missed: Str) -> BrowserTab {
+  (first, second) = deaf_tabs()
+  press_keys(first, seen)
+  save_unheard(first, second)
+  second.reload()
+  press_keys(first, missed)
+  save_unheard(first, second)
+  second
+}
+
+fn run(tab: BrowserTab, command: Str) {
+  if command != "Start over" { return press_keys(tab, command) }
+  for label in ["Start over", "Rub them out"] { tab.click(label) }
+}
+
+test "two tabs show one supposition, and either can add to it or end it" {
+  (first, second) = (open_tab(porch), open_tab(porch))
+  first.press("c")
+  expect enabled_chalk_buttons(second) == "Drop" and first.is_enabled("Undo")
+  second.press("d")
+  first.press("w")
+  expect marks(second) == "chalk-wall B1-B2 B2-C2; premise B2-C2"
+  second.press("o")
+  expect marks(first) == "open B2-C2" and first.is_disabled("Undo")
+}
+
+test "ink from a tab that missed the supposition replaces its chalk, and outlasts its end" {
+  set_time_limit(120s)
+  (ending, left) = each(("Drop", "open B1-C1"), ("Keep", "wall A1-B1; open B1-C1"))
+  (first, second) = deaf_tabs()
+  first.click("Suppose")
+  click_edges(first, "A1-B1 B1-C1")
+  save_unheard(first, second)
+  right_click_edges(second, "B1-C1")
+  expect marks(second) == "open B1-C1; chalk-wall A1-B1; premise A1-B1"
+
+  save_unheard(second, first)
+  first.click(ending)
+  save_unheard(first, second)
+  for tab in [first, second] {
+    tab.reload()
+    expect marks(tab) == left and enabled_chalk_buttons(tab) == "Suppose"
+  }
+}
+
+test "a tab that missed the supposition joins it, gets no hint, and doesn't wipe it" {
+  set_time_limit(120s)
+  (command, ink) = each(("c", "wall B1-B2; "), ("h", "wall B1-B2; "), ("Start over", ""))
+  tab = tab_that_missed("w", "c d")
+  run(tab, command)
+  expect marks(tab) == "{ink}chalk-wall B2-C2; premise B2-C2"
+  expect (tab.stored(:unsent, "minotaur") else "").contains(`"hints":0`)
+}
+
+test "ink that wins from a tab that missed the supposition ends it" {
+  set_time_limit(120s)
+  (first, second) = deaf_tabs()
+  click_edges(second, "A1-A2 C1-C2 A3-B3")
+  save_unheard(second, first)
+  press_keys(first, "c w")
+  save_unheard(first, second)
+  click_edges(second, "B3-C3")
+  expect said(second).starts_with("Just as I built it!")
+  expect not (second.stored(:unsent, "minotaur") else "").contains(`"chalk":"`)
+}
+
+test "chalk from a tab that missed the end never becomes ink, even by way of a new supposition" {
+  set_time_limit(240s)
+  (missed, left) = each(("x", ""), ("x c w", "chalk-wall B1-B2; premise B1-B2"))
+  tab = tab_that_missed("c w", missed)
+  run(tab, each("d", "w", "k", "x", "o", "Start over"))
+  expect marks(tab) == left
+}
+
+test "a tab that missed some chalk acts on the newest, but inks no opposite that it didn't show" {
+  set_time_limit(240s)
+  (missed, command, left) = each(
+    ("d", "a", "wall B2-B3; chalk-wall B1-B2 A2-B2 B2-C2; premise B1-B2"),
+    ("d", "k", "wall B1-B2 B2-C2 B2-B3"),
+    ("d", "x", "wall B2-B3"),
+    ("d", "o", "wall B2-B3; open B1-B2"),
+    ("d", "Start over", ""),
+    ("d w w", "o", "wall B2-B3; chalk-wall B2-C2; premise B2-C2"),
+    ("w w", "k", "wall B2-B3"),
+  )
+  tab = tab_that_missed("s c w", missed)
+  run(tab, command)
+  expect marks(tab) == left
+}
+
+test "Undo and Redo in a tab that missed a save neither wipe chalk nor ink it" {
+  set_time_limit(120s)
+  (own, missed, command, left) = each(
+    ("c", "w", "ctrl+z", "chalk-wall B1-B2; premise B1-B2"),
+    ("c w k ctrl+z", "x", "ctrl+shift+z", ""),
+    ("c w k", "c d", "ctrl+z", "wall B1-B2; chalk-wall B2-C2; premise B2-C2"),
+  )
+  (first, second) = deaf_tabs()
+  press_keys(first, own)
+  save_unheard(first, second)
+  second.reload()
+  press_keys(second, missed)
+  save_unheard(second, first)
+  first.press(command)
+  expect marks(first) == left and first.is_disabled("Undo")
+}
