@@ -1,5 +1,5 @@
 import test_tabs { css, open_blank_tab, open_tab, wait }
-import ./playing { page_in, porch, solve_porch }
+import ./playing { click_edges, flagged, page_in, porch, right_click_edges, solve_porch }
 
 with test_tabs
 
@@ -73,6 +73,40 @@ test "the page fits a small phone, before and after it's solved" {
   expect not tab.overflows_horizontally(css("html"))
   solve_porch(tab)
   expect tab.is_visible("Pause") and not tab.overflows_horizontally(css("html"))
+}
+
+test "the rules explain chalk and warnings, and list their keys" {
+  tab = open_tab(porch)
+  tab.click("How to play")
+  expect tab.texts(css(".help h2"))
+    == ["House rules", "Marking the maze", "Supposing in chalk", "Warnings"]
+  tab.click(css("summary"))
+  for label in [
+    "Suppose, in chalk",
+    "Keep the chalk",
+    "Drop the chalk",
+    "Ink the opposite of the premise",
+  ] {
+    expect tab.is_visible(label)
+  }
+}
+
+test "a supposition in the labyrinth fits a small phone, and its buttons stay where they are" {
+  set_time_limit(120s)
+  (tab, buttons) = (open_tab("/?day=2027-01-08&wing=labyrinth"), css(".chalk-buttons button"))
+  tab.resize(340, 800)
+  click_edges(tab, "A1-B1")
+  right_click_edges(tab, "A6-A7")
+  places = tab.bounding_boxes(buttons)
+
+  tab.click("Suppose")
+  click_edges(tab, "C3-D3 A1-A2")
+  right_click_edges(tab, "F2-F3")
+  expect flagged(tab) == "A1" and not tab.overflows_horizontally(css("html"))
+  expect ["wall", "opening", "chalk-wall", "chalk-open", "premise"].map(
+    it => tab.count(css(".{it}"))
+  ) == [1, 2, 2, 1, 1]
+  expect tab.bounding_boxes(buttons) == places
 }
 
 test "on a phone, Today doesn't appear under the finger that went back a morning" {

@@ -27,6 +27,9 @@ pub view Help() {
       </header>
       <Rules/>
       <Marking/>
+      <Supposing/>
+      <Warnings/>
+      <Keyboard/>
     </dialog.Dialog>
   }
 }
@@ -93,8 +96,45 @@ view Marking() {
     "and to tint the rooms that are known to be in each of its branches. "
     "You win when you’ve marked all the walls or all the openings, with no mistakes."
   </p>
+}
+
+view Supposing() {
+  <h2>"Supposing in chalk"</h2>
+  <p>
+    "When you’re stuck, press Suppose and try a mark. Your marks are now chalk, and those in ink can’t "
+    "be changed. A chalk wall is a broken white line, and a chalk opening is a white ring. The oldest "
+    "is your premise, and has a blue halo. Chalk never wins, and there are no hints until you end it "
+    "in one of three ways."
+  </p>
+  <ul>
+    <li><b>"Keep "</b>"inks all the chalk."</li>
+    <li><b>"Drop "</b>"rubs it out, and leaves your ink as it was."</li>
+    <li>
+      <b>"Opposite "</b>
+      "rubs it out, and inks the opposite of the premise. Use it when the premise has broken a rule."
+    </li>
+  </ul>
+}
+
+view Warnings() {
+  <h2>"Warnings"</h2>
+  <p>"A room is flagged with red corners when your marks, in ink or chalk, break one of these rules."</p>
+  <ul>
+    <li><b>"No loops. "</b>"It’s on a ring of openings."</li>
+    <li><b>"No sealed rooms. "</b>"Walls cut it off from the gate, even if every blank edge were open."</li>
+    <li>
+      <b>"An opening for each visit. "</b>
+      "It has more openings than its page has lines, or too many walls ever to have enough. "
+      "A blot is a line, and the gate is an opening."
+    </li>
+  </ul>
+  <p>"A warning isn’t counted as a hint, and a wrong mark doesn’t always draw one."</p>
+}
+
+view Keyboard() {
   <details>
     <summary>"Keyboard"</summary>
+    <p>"The letter keys need a Latin layout."</p>
     <shortcuts.Sheet commands={keys.on_board + keys.anywhere}/>
   </details>
 }
