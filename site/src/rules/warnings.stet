@@ -18,9 +18,12 @@ pub fn warnings_for(book: Book, plan: Plan) -> List<Warning> {
   rooms = plan.grid.rooms()
   in_reach = plan.spread([plan.gate.room], (mark, _) => mark != :wall)
 
+  // An opening that closes no loop joins two pieces into one, so counting usually saves the search.
+  has_a_loop = plan.edges_marked(:open).size > rooms.size - plan.pieces().all.size
+
   var found = List<Warning>()
   for room in rooms {
-    if is_on_a_loop(plan, room) { found.push(Warning { room, fault: :on_a_loop }) }
+    if has_a_loop and is_on_a_loop(plan, room) { found.push(Warning { room, fault: :on_a_loop }) }
   }
 
   for room in rooms {
