@@ -118,10 +118,15 @@ view Supposing() {
 
 view Warnings() {
   <h2>"Warnings"</h2>
-  <p>"A room is flagged with red corners when your marks, in ink or chalk, break one of these rules."</p>
+  <p>
+    "A room is flagged with red corners when your marks, in ink or chalk, break one of these rules."
+  </p>
   <ul>
     <li><b>"No loops. "</b>"It’s on a ring of openings."</li>
-    <li><b>"No sealed rooms. "</b>"Walls cut it off from the gate, even if every blank edge were open."</li>
+    <li>
+      <b>"No sealed rooms. "</b>
+      "Walls cut it off from the gate, even if every blank edge were open."
+    </li>
     <li>
       <b>"An opening for each visit. "</b>
       "It has more openings than its page has lines, or too many walls ever to have enough. "

@@ -54,12 +54,7 @@ view ChalkButtons() {
     </button>
     <End ending={:keep} label="Keep" tip="Ink all the chalk" shortcut="K"/>
     <End ending={:drop} label="Drop" tip="Rub out the chalk" shortcut="X"/>
-    <End
-      ending={:opposite}
-      label="Opposite"
-      tip="Ink the premise’s opposite"
-      shortcut="O"
-    />
+    <End ending={:opposite} label="Opposite" tip="Ink the premise’s opposite" shortcut="O"/>
   </div>
 }
 

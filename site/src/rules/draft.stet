@@ -12,6 +12,17 @@ pub type Draft {
   pub readonly is_supposing: Bool = false,
   pub readonly chalk: List<Stroke> = [],
 }
+  claim @is_supposing or @chalk.is_empty()
+  // Chalk is a wall or an opening, between two rooms, where there's no ink.
+  claim every stroke in @chalk {
+    stroke.mark != :blank
+      and @ink.grid.as_listed(stroke.edge) == stroke.edge
+      and @ink.mark(stroke.edge) == :blank
+  }
+  // An edge has one chalk mark at most.
+  claim every later in 0..@chalk.size {
+    every earlier in 0..later { @chalk[earlier].edge != @chalk[later].edge }
+  }
 
 pub fn Draft.new(take ink: Plan) -> Draft { Draft { ink } }
 
@@ -19,6 +30,12 @@ pub fn Draft.premise(self) -> Stroke? { @chalk.first() }
 
 // The ink and the chalk together.
 pub fn Draft.plan(self) -> Plan {
+  claim result.grid == @ink.grid and result.gate == @ink.gate
+  claim every stroke in @chalk { result.mark(stroke.edge) == stroke.mark }
+  claim every edge: Edge {
+    if @chalk_on(edge) is none { result.mark(edge) == @ink.mark(edge) }
+  }
+
   var plan = copy @ink
   for stroke in @chalk { plan.set(stroke.edge, stroke.mark) }
   plan
@@ -33,6 +50,20 @@ pub fn Draft.mark(self, edge: Edge) -> Mark { @chalk_on(edge)?.mark else @ink.ma
 
 // Marks in chalk during a supposition, and otherwise in ink.
 pub fn Draft.set(edit self, edge: Edge, mark: Mark) {
+  claim @is_supposing == old @is_supposing and @ink.grid == old @ink.grid
+  claim if @is_supposing { identical(@ink, old @ink) }
+
+  // The mark is made, unless it would be chalk on ink.
+  claim if @ink.grid.is_inner(edge) and (not @is_supposing or @ink.mark(edge) == :blank) {
+    @mark(edge) == mark
+  }
+
+  // The premise stays the premise until it's rubbed out.
+  claim if old @premise() is some(first)
+      and (mark != :blank or @ink.grid.as_listed(edge) != first.edge) {
+    @premise()?.edge == first.edge
+  }
+
   if not @is_supposing { return @ink.set(edge, mark) }
 
   listed = @ink.grid.as_listed(edge) else return
@@ -45,7 +76,11 @@ pub fn Draft.set(edit self, edge: Edge, mark: Mark) {
   }
 }
 
-pub fn Draft.supposing(self) -> Draft { Draft { ..self, is_supposing: true } }
+pub fn Draft.supposing(self) -> Draft {
+  claim result.is_supposing and identical(result.ink, @ink) and result.chalk == @chalk
+
+  Draft { ..self, is_supposing: true }
+}
 
 pub fn Draft.can_end(self, ending: Ending) -> Bool {
   @is_supposing and (ending == :drop or not @chalk.is_empty())
@@ -53,6 +88,27 @@ pub fn Draft.can_end(self, ending: Ending) -> Bool {
 
 pub fn Draft.ended(self, ending: Ending) -> Draft {
   require @can_end(ending)
+  claim not result.is_supposing
+  claim if ending == :drop { identical(result.ink, @ink) }
+  claim if ending == :keep {
+    every stroke in @chalk { result.ink.mark(stroke.edge) == stroke.mark }
+  }
+
+  // Opposite inks the premise's edge the other way, and no other edge.
+  claim if ending == :opposite and @premise() is some(premise) {
+    result.ink.mark(premise.edge) != :blank
+      and result.ink.mark(premise.edge) != premise.mark
+      and every edge: Edge {
+        @ink.grid.as_listed(edge) == premise.edge or result.ink.mark(edge) == @ink.mark(edge)
+      }
+  }
+
+  // No ending changes an inked edge, or inks one that had no chalk.
+  claim every edge: Edge {
+    if @ink.mark(edge) != :blank or @chalk_on(edge) is none {
+      result.ink.mark(edge) == @ink.mark(edge)
+    }
+  }
 
   match ending {
     :keep => Draft(@plan())
@@ -68,6 +124,20 @@ pub fn Draft.ended(self, ending: Ending) -> Draft {
 // Repeats the change from `before` to `after` on a draft that another tab may have changed.
 pub fn Draft.with_change(self, before: Draft, after: Draft) -> Draft {
   require before.ink.grid == @ink.grid and after.ink.grid == @ink.grid
+  claim if self == before { result == after } else { result.is_supposing == @is_supposing }
+
+  // A tab that's behind inks none of its chalk, and changes no ink while it's supposing.
+  claim if self != before and before.is_supposing { identical(result.ink, @ink) }
+
+  // Ink from a tab that missed the supposition stays, and the chalk on other edges does too.
+  claim if not before.is_supposing and not after.is_supposing {
+    every edge: Edge {
+      if @ink.grid.is_inner(edge) {
+        is_changed = before.ink.mark(edge) != after.ink.mark(edge)
+        result.ink.mark(edge) == if is_changed { after.ink.mark(edge) } else { @ink.mark(edge) }
+      }
+    } and result.chalk == @chalk.filter(stroke => result.ink.mark(stroke.edge) == :blank)
+  }
 
   if self == before { return after }
 

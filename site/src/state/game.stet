@@ -24,6 +24,7 @@ data Work {
   hints: u32 = 0,
   is_solved: Bool = false,
 }
+
 Work is Json
 
 data Progress { puzzles: Map<Text, Work> = Map() }
