@@ -206,12 +206,46 @@ pub fn Plan.is_full(self) -> Bool {
     or @edges_marked(:open).size >= @grid.opening_count()
 }
 
+// Whether one can step from some of these rooms into `room`.
+pub spec fn Plan.leads_to(
+  self,
+  from: [Room],
+  room: Room,
+  can_pass: pure fn(Mark, Room) -> Bool,
+) -> Bool {
+  any edge: Edge {
+    from.has(edge.room)
+      and @grid.across(edge) is some(beyond)
+      and beyond.room == room
+      and can_pass(@mark(beyond), room)
+  }
+}
+
 // Lists the rooms that can be reached from `starts`. `can_pass` is given an edge's mark and the
 // room beyond it.
-pub fn Plan.spread(self, starts: [Room], can_pass: fn(Mark, Room) -> Bool) -> List<Room> {
+pub fn Plan.spread(self, starts: [Room], can_pass: pure fn(Mark, Room) -> Bool) -> List<Room> {
+  // It misses no room that can be reached.
+  claim every room: Room {
+    if starts.has(room) or @leads_to(result, room, can_pass) { result.has(room) }
+  }
+
+  // Each room is a start, or is reached from one that's listed before it.
+  claim every at in 0..result.size {
+    starts.has(result[at]) or @leads_to(result[..at], result[at], can_pass)
+  }
+
   var reached = List<Room>(), is_reached = [false; room_slots]
   var waiting: List<Room> = starts
   while waiting.pop() is some(room) {
+    invariant every it: Room { is_reached[it.slot()] == reached.has(it) }
+    invariant every it: Room {
+      (reached.has(it) or waiting.has(it)) == (starts.has(it) or @leads_to(reached, it, can_pass))
+    }
+
+    invariant every at in 0..reached.size {
+      starts.has(reached[at]) or @leads_to(reached[..at], reached[at], can_pass)
+    }
+
     if is_reached[room.slot()] { continue }
     is_reached[room.slot()] = true
     reached.push(room)

@@ -3,6 +3,9 @@
 import ./book { Book }
 import ./grid { Edge, Room, Side }
 import ./plan { Plan }
+import ./tour { Tour }
+
+part warnings_proofs
 
 pub type Fault =
   | on_a_loop
@@ -15,28 +18,55 @@ pub data Warning { room: Room, fault: Fault }
 // Lists the loops, then the sealed rooms, then the pages, each in reading order. A room may be
 // listed for more than one.
 pub fn warnings_for(book: Book, plan: Plan) -> List<Warning> {
+  // True marks never draw a warning.
+  claim every walk: Tour {
+    if book.records(walk) and is_true_plan(plan, walk.maze) { result.is_empty() }
+  }
+
+  // A page is flagged just when it breaks its rule, and both of its numbers are right.
+  claim every room: Room, marked: Int, lines: Int {
+    result.has(Warning { room, fault: :too_many_openings(marked, lines) })
+      == (plan.grid.has(room)
+        and lines == book.page(room).size
+        and marked == Side.all.count(side => plan.mark(room.edge(side)) == :open)
+        and 0 < lines < marked)
+  }
+
+  claim every room: Room, at_most: Int, lines: Int {
+    result.has(Warning { room, fault: :too_few_openings(at_most, lines) })
+      == (plan.grid.has(room)
+        and lines == book.page(room).size
+        and at_most == Side.all.count(side => plan.mark(room.edge(side)) != :wall)
+        and at_most < lines)
+  }
+
   rooms = plan.grid.rooms()
   in_reach = plan.spread([plan.gate.room], (mark, _) => mark != :wall)
 
   // An opening that closes no loop joins two pieces into one, so counting usually saves the search.
   has_a_loop = plan.edges_marked(:open).size > rooms.size - plan.pieces().all.size
 
-  var found = List<Warning>()
-  for room in rooms {
-    if has_a_loop and is_on_a_loop(plan, room) { found.push(Warning { room, fault: :on_a_loop }) }
-  }
+  looped = rooms.filter(room => has_a_loop and is_on_a_loop(plan, room))
+  sealed = rooms.filter(room => not in_reach.has(room))
+  pages = rooms.filter_map(
+    room => page_fault(plan, room, book.page(room).size).map(fault => Warning { room, fault })
+  )
 
-  for room in rooms {
-    if not in_reach.has(room) { found.push(Warning { room, fault: :sealed }) }
-  }
-
-  for room in rooms {
-    if page_fault(plan, room, book.page(room).size) is some(fault) {
-      found.push(Warning { room, fault })
+  prove every walk: Tour {
+    if book.records(walk) and is_true_plan(plan, walk.maze) {
+      looped.is_empty() and sealed.is_empty() and pages.is_empty()
+    }
+  } by {
+    if book.records(walk) and is_true_plan(plan, walk.maze) {
+      if looped.first() is some(room) { is_not_on_a_loop(plan, walk.maze, room) }
+      if sealed.first() is some(room) { is_not_sealed(plan, walk.maze, in_reach, room) }
+      if pages.first() is some(warning) { fits_its_page(book, walk, plan, warning.room) }
     }
   }
 
-  found
+  looped.map(room => Warning { room, fault: :on_a_loop })
+    + sealed.map(room => Warning { room, fault: :sealed })
+    + pages
 }
 
 fn is_on_a_loop(plan: Plan, room: Room) -> Bool {
@@ -47,15 +77,22 @@ fn is_on_a_loop(plan: Plan, room: Room) -> Bool {
 fn closes_a_loop(plan: Plan, door: Edge) -> Bool {
   if plan.mark(door) != :open { return false }
   beyond = plan.grid.across(door) else return false
+  joined_without(plan, door).has(beyond.room)
+}
 
+// Lists the rooms that the other marked openings join to this door's room.
+fn joined_without(plan: Plan, door: Edge) -> List<Room> {
   var others = plan
   others.set(door, :blank)
-  others.spread([door.room], (mark, _) => mark == :open).has(beyond.room)
+  others.spread([door.room], (mark, _) => mark == :open)
 }
 
 // A room with no lines has no page. The plan has the gate as an opening, and the outer wall as
 // walls.
 fn page_fault(plan: Plan, room: Room, lines: Int) -> Fault? {
+  spec unwalled = Side.all.count(side => plan.mark(room.edge(side)) != :wall)
+  claim (result == some(:too_few_openings(unwalled, lines))) == (unwalled < lines)
+
   if lines == 0 { return none }
 
   marked = Side.all.count(side => plan.mark(room.edge(side)) == :open)
