@@ -3,6 +3,7 @@ part of warnings
 
 import ./book { has_an_opening_for_each_line }
 import ./maze { Maze }
+import ./plan { Mark }
 
 spec fn is_true_plan(plan: Plan, maze: Maze) -> Bool {
   plan.grid == maze.grid and plan.gate == maze.gate and plan.is_true_of(maze)
@@ -12,6 +13,15 @@ proof fn fits_its_page(book: Book, walk: Tour, plan: Plan, room: Room) {
   require book.records(walk) and is_true_plan(plan, walk.maze) and plan.grid.has(room)
   claim page_fault(plan, room, book.page(room).size) is none
 
+  // The outer wall and the gate are true as well.
+  prove every side: Side {
+    plan.mark(room.edge(side))
+      != if walk.maze.is_open(room.edge(side)) { Mark.wall } else { Mark.open }
+  }
+
+  openings = Side.all.count(side => walk.maze.is_open(room.edge(side)))
+  prove Side.all.count(side => plan.mark(room.edge(side)) == :open) <= openings
+  prove Side.all.count(side => plan.mark(room.edge(side)) != :wall) >= openings
   if book.has_page(room) { has_an_opening_for_each_line(book, room) }
 }
 
