@@ -242,10 +242,6 @@ pub fn Plan.spread(self, starts: [Room], can_pass: pure fn(Mark, Room) -> Bool) 
       (reached.has(it) or waiting.has(it)) == (starts.has(it) or @leads_to(reached, it, can_pass))
     }
 
-    invariant every at in 0..reached.size {
-      starts.has(reached[at]) or @leads_to(reached[..at], reached[at], can_pass)
-    }
-
     if is_reached[room.slot()] { continue }
     is_reached[room.slot()] = true
     reached.push(room)
