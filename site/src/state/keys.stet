@@ -37,8 +37,9 @@ pub fn press(event: KeyEvent, commands: [Command<Order>]) {
     :move(side) => if game.plan.grid.across(game.chosen.edge(side)) is some(next) {
       game.choose(next.room)
     }
-    // A held key would otherwise spin a mark, or spend every hint.
-    :cycle(_) | :hint if event.repeat => {}
+    // A held key would otherwise spin a mark, spend every hint, or act on chalk that's just
+    // arrived.
+    :cycle(_) | :hint | :end(_) if event.repeat => {}
     :cycle(side) => game.cycle(game.chosen.edge(side))
     :hint => game.use_hint()
     :suppose => game.suppose()

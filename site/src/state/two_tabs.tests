@@ -105,6 +105,14 @@ test "a tab that missed some chalk acts on the newest, but inks no opposite that
   expect marks(tab) == left
 }
 
+test "a held key doesn't go on to ink the opposite of a premise that has only just been shown" {
+  tab = tab_that_missed("c w", "d w w")
+  tab.key_down("o")
+  tab.key_repeat("o")
+  tab.key_up("o")
+  expect marks(tab) == "chalk-wall B2-C2; premise B2-C2"
+}
+
 test "Undo and Redo in a tab that missed a save neither wipe chalk nor ink it" {
   set_time_limit(120s)
   (own, missed, command, left) = each(
