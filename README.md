@@ -52,7 +52,7 @@ its supposition.
 - Beginning it and each way of ending it are one step of Undo and Redo. Start over also ends it.
 - It’s saved with its puzzle, and other tabs show it. Marks saved before there was chalk are ink.
 
-A tab can miss another’s save. It catches up as soon as you do something in it, and then:
+A tab can miss another’s save. It catches up when you next change something in it:
 
 - If it missed the supposition, its ink stays, and replaces any chalk on that edge. Should that ink
   solve the puzzle, the supposition is dropped. Its Suppose joins the one that’s there, and its Start
@@ -109,10 +109,30 @@ Your plan:
 - **An edge has the same mark on both sides,** and the outer wall and the gate never change (`Plan`).
   Marking one edge changes no other (`Plan.set`).
 - **Repeating your change on another tab’s plan alters just the edges that you changed**
-  (`Plan.with_change`). That every save goes through it is only tested.
+  (`Plan.with_change`, and for ink `Draft.with_change`). That every save goes through these is only
+  tested.
 - **A plan wins just when it has no false mark, and has all the walls or all the openings**
   (`Plan.solves`). No other maze with that gate fits a winning plan (`a_win_leaves_no_doubt`).
 - **The plan that’s made for the replay has the maze’s own walls and openings** (`Plan.of`).
+
+Chalk:
+
+- **Whatever you mark in chalk, Drop leaves the ink exactly as it was** (`Draft.supposing`,
+  `Draft.set` and `Draft.ended`). Chalk lies only on edges that have no ink (`Draft`).
+- **Keep inks every chalk mark, and Opposite inks just the premise’s edge, the other way.** Neither
+  changes an inked edge, or one that had no chalk (`Draft.ended`).
+- **Marking leaves the premise on its edge until you rub it out** (`Draft.set`). That the next oldest
+  then takes over is only tested.
+- **A change that’s made while supposing alters no ink, if it’s repeated on a draft that another tab
+  has changed.** Ink from a tab that missed the supposition stays, and removes just the chalk under
+  it (`Draft.with_change`). Telling one supposition from the next is only tested.
+
+Warnings:
+
+- **True marks never draw a warning** (`warnings_for`).
+- **A page gets a warning just when it has too many openings or too many walls,** with both numbers
+  right (`warnings_for`). That just the rooms on a ring, and just the sealed ones, get those warnings
+  is only tested, against a slow model, and so is their order.
 
 The hints:
 
@@ -148,19 +168,23 @@ These stop with a panic if they fail. That they never do is only tested.
   through a marked wall. The words about a mistake are tested by examples.
 - The solver’s tactics find only true marks, and hints can finish a puzzle from any true plan.
 - True marks never lead the thread astray, and wrong ones snag it as described above.
-- A saved plan reads back the same, and is kept where Stet restores it after a crash. No test kills
-  the browser.
-- All that the page draws and does: marking, showing a win, the thread, undo, saving, two tabs at
-  once, the keyboard, the change of day and the replay.
+- A warning uses nothing of the book but the number of lines on each page.
+- A saved plan and its chalk read back the same, and are kept where Stet restores them after a
+  crash. No test kills the browser.
+- All that the page draws and does: marking, showing a win, the thread, the flags, undo, saving, two
+  tabs at once, the keyboard, the change of day and the replay. That includes that chalk never wins,
+  and that a supposition has no hints.
 
 ## The code
 
 | In site/src | What it has |
 |-|-|
-| rules/ | The maze, the tour, the book, the player’s plan and the thread, with the proofs |
-| logic/ | The solver’s tactics, the puzzle setter, and the hints and their words |
+| rules/ | The maze, the tour, the book, the player’s ink and chalk, the thread and the warnings, with the proofs |
+| logic/ | The solver’s tactics, the puzzle setter, the hints, and the words for hints and warnings |
 | state/ | The open puzzle, saving, the keys and the replay’s clock |
 | board/, panels/, finale/ | The views, each with its styles |
+
+A release from before chalk reads the ink of a newer save, and drops the chalk when it next saves.
 
 Only marks are saved, and a puzzle is set again from its date. So a change to the builder, the setter
 or the tactics could change old puzzles under their saved marks. If logic/published.tests then
