@@ -19,7 +19,7 @@ been tried only in Chromium.
 - Click between two rooms for a wall, again for an opening, and again to clear it. A right click
   gives an opening at once. Drag through rooms to open a path, or from corner to corner to build a
   wall. A drag only fills in blanks.
-- Click a room to read its page, and to see the branches that its gaps measure.
+- Click a room to read its page or its pencil, and to see the branches that its gaps measure.
 - The red thread follows her hand as far as your marks settle it, and snags where it would
   contradict the book, pass an opening by, or go through one twice in the same direction.
 - A hint points out a mistake, or else explains one deduction, which you can mark or have marked.
@@ -36,6 +36,23 @@ the address names that puzzle. An address may open a future morning, though the 
 Marks and the count of hints are kept in your browser, and starting over doesn’t reset that count.
 Undo lasts until you reload or leave the puzzle, or another tab changes its marks, or begins or ends
 its supposition.
+
+### Pencil
+
+- The chosen room’s panel uses the thread’s steps too. A room with no page lays them out as a page
+  does, under “No page: from the thread”, and a blot shows its number once the thread has settled it.
+  The pages on the board keep their blots.
+- These numbers are in pencil: slanted, light and in a broken ring. A screen reader says “in pencil”
+  after each. The board tints their branches as it does a page’s.
+- **A gap gives a size only between visits that are known to be consecutive.** A page lists every
+  visit, but the thread may not have found them all. So in a room with no page, a gap says “size
+  unknown” and tints nothing, unless one of these shows that she didn’t come back during it:
+  - Each step at which she could have is known to be in another room, or too far away. A gap of two
+    has no such step.
+  - The thread and the walls leave her just one side of the room to go out and come back by.
+  - The room already has four visits.
+- Pencil follows the marks, ink or chalk, right or wrong. It comes and goes with the thread, isn’t
+  saved, and counts as no hint. It comes only from the marks, the gate and what the pages show.
 
 ### Chalk
 
