@@ -113,6 +113,30 @@ pub fn Thread.only_way(self, book: Book, plan: Plan, step: Int, direction: Direc
   found
 }
 
+// Whether she can't have been in this room between two of the steps that the thread puts there.
+pub fn Thread.rules_out_a_visit(
+  self,
+  book: Book,
+  plan: Plan,
+  room: Room,
+  left: Int,
+  back: Int,
+) -> Bool {
+  if not @has_a_visit_to_spare(book, room) { return true }
+
+  // With a visit in between, she would go out by one side and come back by a later one.
+  earliest = @door(left, :forward) else @hand(plan, left, :forward)
+  latest = @door(back, :backward) else @hand(plan, back, :backward)
+  if earliest is not none and earliest == latest { return true }
+
+  // It takes an even number of steps to come back to a room.
+  for step in left + 2..back by 2 {
+    if Direction.all.all(way => @obstacle(book, room, step, way) is none) { return false }
+  }
+
+  true
+}
+
 fn Thread.pin(edit self, step: Int, direction: Direction, door: Edge) {
   @stitches[step].room = door.room
   @stitches[step].doors[Int(direction)] = door
