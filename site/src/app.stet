@@ -37,7 +37,7 @@ view Page() {
           if game.is_solved {
             <Remarks/>
           } else {
-            <Reading room={game.chosen} book={game.book} known={game.thread}/>
+            <Reading room={game.chosen} book={game.book} visits={game.visits}/>
             <Itinerary/>
           }
         </div>

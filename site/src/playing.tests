@@ -33,6 +33,11 @@ pub fn drag_through(tab: BrowserTab, points: [(F64, F64)]) {
 
 pub fn click_at(tab: BrowserTab, x: F64, y: F64) { drag_through(tab, [(x, y)]) }
 
+pub fn click_room(tab: BrowserTab, name: Str) {
+  middle = center(samples.room(name))
+  click_at(tab, middle.x, middle.y)
+}
+
 // Points at an edge that's named by its two rooms, as in "A1-B1".
 fn point_at_edge(tab: BrowserTab, name: Str) {
   (a, b) = (center(samples.room(name[..2])), center(samples.room(name[3..])))
@@ -57,13 +62,15 @@ pub fn right_click_edges(tab: BrowserTab, names: Str) {
 
 pub fn said(tab: BrowserTab) -> Text { tab.texts(css(".speech > *")).join(": ") }
 
-// Lists the flagged rooms in reading order.
-pub fn flagged(tab: BrowserTab) -> Text {
-  places = List.filled_by(tab.count(css("#board .flag")), i => i + 1)
+// Lists the rooms that have something of this class drawn on them, in reading order.
+pub fn rooms_with(tab: BrowserTab, class: Str) -> Text {
+  places = List.filled_by(tab.count(css("#board .{class}")), i => i + 1)
   places
-    .filter_map(i => tab.attribute(css("#board > :nth-child({i} of .flag)"), "data-room"))
+    .filter_map(i => tab.attribute(css("#board > :nth-child({i} of .{class})"), "data-room"))
     .join(" ")
 }
+
+pub fn flagged(tab: BrowserTab) -> Text { rooms_with(tab, "flag") }
 
 // Lists the porch's edges that are drawn with a class, each by its two rooms, as in "A1-B1".
 pub fn drawn(tab: BrowserTab, class: Str) -> Text {

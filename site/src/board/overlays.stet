@@ -1,18 +1,18 @@
 // What's drawn on the board to direct the player's eye.
 import ../logic/deduction { Finding }
-import ../rules/book { Book }
 import ../rules/grid { Grid, Room }
+import ../rules/pencil { Gap }
 import ../rules/plan { Mark }
 import ../rules/thread { Thread }
 import ../rules/warnings { Warning }
 import ./geometry { in_room, on_edge }
 
 // Frames the chosen room, and tints each room that's known to be in one of its branches.
-pub view Choice(chosen: Room, book: Book, known: Thread) {
-  for line, entry in book.page(chosen) key line {
-    branch = book.branch_after(entry else continue) else continue
-    for room in book.grid().rooms() key room.slot() {
-      if not known.steps_in(room).any(step => branch.left < step < branch.back) { continue }
+pub view Choice(floor: Grid, chosen: Room, gaps: [Gap], known: Thread) {
+  for line, gap in gaps key line {
+    :branch(left, back, _) = gap else continue
+    for room in floor.rooms() key room.slot() {
+      if not known.steps_in(room).any(step => left < step < back) { continue }
       <rect
         class="tint branch-{line}"
         data-room={room.name()}

@@ -11,6 +11,20 @@ li { margin: 0; }
 .entry { font-size: 1.75rem; font-weight: 700; }
 .entry svg { display: block; width: 2rem; }
 
+/* Pencil is slanted, light and ringed, so that it can be told from ink without its color. */
+.pencil {
+  display: block;
+  min-width: 2rem;
+  padding-inline: 0.15rem;
+  border: 1px dashed;
+  border-radius: 1rem;
+  color: #94391c;
+  font-size: 1.4rem;
+  font-style: italic;
+  font-weight: 400;
+  text-align: center;
+}
+
 .gap {
   display: grid;
   flex: 1;

@@ -1,11 +1,11 @@
-// The chosen room's page, with the branch that each of its gaps measures.
+// The chosen room's visits, with the branch that each of their gaps measures.
 import ../board/leaves { Blot }
-import ../rules/book { Book, Branch }
+import ../rules/book { Book }
 import ../rules/grid { Room }
-import ../rules/thread { Thread }
+import ../rules/pencil { Entry, Gap, Visits }
 
-pub view Reading(room: Room, book: Book, known: Thread) {
-  live entries = book.page(room)
+pub view Reading(room: Room, book: Book, visits: Visits) {
+  live count = visits.entries.size
   live gate = if room == book.gate().room { " with the gate" } else { "" }
 
   <section class="parchment reading" aria-label="The chosen room’s page">
@@ -13,50 +13,46 @@ pub view Reading(room: Room, book: Book, known: Thread) {
       <h2>"Room {room.name()}"</h2>
       if book.has_page(room) {
         <p>
-          "{@entries.size.with_noun("visit", "visits")}, so {@entries.size.with_noun("opening", "openings")}{@gate}"
+          "{@count.with_noun("visit", "visits")}, so {@count.with_noun("opening", "openings")}{@gate}"
         </p>
+      } else if @count > 0 {
+        <p>"No page: from the thread"</p>
       }
     </header>
-    if book.has_page(room) {
+    if @count > 0 {
       <ol>
-        for line, entry in @entries key line {
-          <li class="entry">
-            if entry is some(step) {
-              "{step}"
-            } else {
-              <svg viewBox="-14 -14 28 28" role="img" aria-label="A blot"><Blot/></svg>
-            }
-          </li>
-          if line + 1 < @entries.size {
-            <Gap
-              branch={if entry is some(step) { book.branch_after(step) } else { none }}
-              line={line}
-            />
-          }
+        for line, entry in visits.entries key line {
+          <Visit entry={entry}/>
+          if visits.gaps.get(line) is some(gap) { <Between gap={gap} line={line}/> }
         }
       </ol>
     } else {
-      <p class="no-page">{about_bare_room(known.steps_in(room))}</p>
+      <p class="no-page">"This room has no page, but she came through it all the same."</p>
     }
   </section>
 }
 
-view Gap(branch: Branch?, line: Int) {
-  if branch is some(measured) {
-    <li class="gap branch-{line}">
-      <small>"{measured.back - measured.left} steps"</small>
-      <b>{measured.size.with_noun("room", "rooms")}</b>
-    </li>
-  } else {
-    <li class="gap unknown"><small>"blotted"</small><b>"size unknown"</b></li>
-  }
+view Visit(entry: Entry) {
+  <li class="entry">
+    match entry {
+      :written(step) => "{step}"
+      :penciled(step) => <span class="pencil">
+        "{step}"<span class="sr-only">" in pencil"</span>
+      </span>
+      :blot => <svg viewBox="-14 -14 28 28" role="img" aria-label="A blot"><Blot/></svg>
+    }
+  </li>
 }
 
-fn about_bare_room(steps: [Int]) -> Text {
-  if steps.is_empty() {
-    return "This room has no page, but she came through it all the same."
+view Between(gap: Gap, line: Int) {
+  match gap {
+    :branch(left, back, size) => <li class="gap branch-{line}">
+      <small>"{back - left} steps"</small>
+      <b>{size.with_noun("room", "rooms")}</b>
+    </li>
+    :unsure(steps) => <li class="gap unknown">
+      <small>"{steps} steps"</small><b>"size unknown"</b>
+    </li>
+    :blotted => <li class="gap unknown"><small>"blotted"</small><b>"size unknown"</b></li>
   }
-
-  noun = if steps.size == 1 { "step" } else { "steps" }
-  "This room has no page, but the thread puts her here at {noun} {steps.map(step => "{step}").join(", ")}."
 }

@@ -10,6 +10,7 @@ import ../logic/puzzle { Puzzle, Wing }
 import ../logic/wording
 import ../rules/draft { Draft, Ending }
 import ../rules/grid { Edge, Room }
+import ../rules/pencil { Visits }
 import ../rules/plan { Mark, Plan }
 import ../rules/thread { Thread }
 import ../rules/warnings { warnings_for }
@@ -80,6 +81,8 @@ pub live hints_used = Int(@work.hints)
 // Until the player chooses a room, the busiest page shows how to read a gap.
 pub live chosen =
   @last_chosen else @book.grid().rooms().sorted_by(room => -@book.page(room).size)[0]
+
+pub live visits = Visits(@book, @plan, @thread, @chosen)
 
 fn local_today() -> Date { locale.local_date(Clock.now()) else time.date(Clock.now()) }
 
