@@ -91,6 +91,12 @@ test "the rules explain chalk and warnings, and list their keys" {
   }
 }
 
+test "the rules explain pencil" {
+  tab = open_tab(porch)
+  tab.click("How to play")
+  expect tab.has_text(css(".help"), "A slanted number in a broken ring is in pencil")
+}
+
 test "a supposition in the labyrinth fits a small phone, and its buttons stay where they are" {
   set_time_limit(120s)
   (tab, buttons) = (open_tab("/?day=2027-01-08&wing=labyrinth"), css(".chalk-buttons button"))

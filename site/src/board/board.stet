@@ -1,5 +1,6 @@
 // The board that the player marks.
 import ../rules/grid { Edge, Room, Side }
+import ../rules/pencil { Entry, Visits }
 import ../state/game
 import ../state/keys
 import ./chalk { Chalk }
@@ -79,15 +80,23 @@ pub view Board() {
       <path class="hovered" d={geometry.along(edge)}/>
     }
   </svg>
-  <p class="sr-only" id="spoken" aria-live="polite">{spoken(game.chosen)}</p>
+  <p class="sr-only" id="spoken" aria-live="polite">{spoken(game.chosen, game.visits)}</p>
 }
 
-fn spoken(room: Room) -> Text {
-  entries = game.book.page(room).map(entry => entry.map(step => "{step}") else "a blot")
-  page = if entries.is_empty() { "no page" } else { entries.join(", ") }
+fn spoken(room: Room, visits: Visits) -> Text {
+  var entries = visits.entries.map(spoken_entry)
+  if not game.book.has_page(room) { entries.insert(0, "no page") }
   sides = Side.all.map(side => "{side.name} is {spoken_mark(room.edge(side))}")
   flag = if game.warnings.any(it => it.room == room) { " It’s flagged." } else { "" }
-  "{room.name()}: {page}; {sides.join(", ")}.{flag}"
+  "{room.name()}: {entries.join(", ")}; {sides.join(", ")}.{flag}"
+}
+
+fn spoken_entry(entry: Entry) -> Text {
+  match entry {
+    :written(step) => "{step}"
+    :penciled(step) => "{step} in pencil"
+    :blot => "a blot"
+  }
 }
 
 fn spoken_mark(edge: Edge) -> Text {

@@ -94,6 +94,8 @@ view Marking() {
     "Click between two rooms for a wall, again for an opening, and again to clear it. Drag through "
     "rooms to open a path, or from corner to corner to build a wall. Click a room to read its page, "
     "and to tint the rooms that are known to be in each of its branches. "
+    "A slanted number in a broken ring is in pencil: the thread worked it out from your marks, right or "
+    "wrong, and its gaps get a size only once she can’t have come back in between. "
     "You win when you’ve marked all the walls or all the openings, with no mistakes."
   </p>
 }

@@ -145,10 +145,12 @@ test "pencil comes and goes with chalk, isn't saved, and counts as no hint" {
   right_click_edges(tab, "F4-F5")
   penciled = "51, 10 steps, 5 rooms, 61 in pencil"
   expect read(tab) == penciled and tints(tab) == ["F5 F6", "", ""]
+  expect tab.texts(css("#spoken"))[0].starts_with("F4: 51, 61 in pencil;")
 
   tab.click("Drop")
   expect read(tab) == "51, blotted, size unknown, " and tints(tab) == ["", "", ""]
   expect tab.count(css(".reading .blot")) == 1
+  expect tab.texts(css("#spoken"))[0].starts_with("F4: 51, a blot;")
   tab.click("Undo")
   expect read(tab) == penciled
   expect tab.stored(:unsent, "minotaur")

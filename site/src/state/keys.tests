@@ -42,3 +42,13 @@ test "chalk and the premise are read out" {
       + "south is an opening, west is an opening in chalk.",
   ]
 }
+
+test "a room with no page is read out with its pencil" {
+  tab = open_tab(porch)
+  tab.focus(css("#board"))
+  tab.press("up")
+  expect tab.texts(css("#spoken"))[0].starts_with("B1: no page; north is a wall")
+  press_keys(tab, "s s a a")
+  expect tab.texts(css("#spoken"))[0]
+    .starts_with("B1: no page, 7 in pencil, 9 in pencil, 11 in pencil; north is a wall")
+}
