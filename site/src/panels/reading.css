@@ -36,3 +36,13 @@ li { margin: 0; }
 .gap small { border-bottom: 2px solid; color: inherit; font-size: 0.9rem; font-style: italic; }
 .unknown small { border-bottom-style: dotted; }
 .unknown b { font-size: 0.8rem; font-weight: 400; white-space: nowrap; }
+
+/* Four visits and their three gaps need smaller type to fit a phone. */
+@media (max-width: 28rem) {
+  .crowded { gap: 0.15rem; }
+  .crowded .entry { font-size: 1.25rem; }
+  .crowded .entry svg { width: 1.5rem; }
+  .crowded .pencil { min-width: 1.6rem; padding: 0; font-size: 1.15rem; }
+  .crowded .gap :is(small, b) { font-size: 0.8rem; }
+  .crowded .unknown b { font-size: 0.7rem; }
+}

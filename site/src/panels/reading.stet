@@ -20,7 +20,7 @@ pub view Reading(room: Room, book: Book, visits: Visits) {
       }
     </header>
     if @count > 0 {
-      <ol>
+      <ol class.crowded={@count > 3}>
         for line, entry in visits.entries key line {
           <Visit entry={entry}/>
           if visits.gaps.get(line) is some(gap) { <Between gap={gap} line={line}/> }

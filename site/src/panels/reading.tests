@@ -158,3 +158,41 @@ test "pencil comes and goes with chalk, isn't saved, and counts as no hint" {
       + ".".repeat(60)
       + `","chalk":"o43","suppositions_ended":1,"hints":0,"is_solved":false}}}`
 }
+
+test "a settled blot fits a small phone" {
+  set_time_limit(120s)
+  tab = open_tab(gallery)
+  tab.resize(340, 800)
+  right_click_edges(tab, "C3-C4 C3-D3 C4-D4")
+  click_room(tab, "C4")
+  expect tab.count(css(".pencil")) == 1 and not tab.overflows_horizontally(css("html"))
+}
+
+// Opens a labyrinth in which C2 has no page, and the thread puts four steps there.
+fn open_at_a_crossing() -> BrowserTab {
+  marks = "..o##o...oo.o.#.#oo.###.o.#o#o.oo#oo.#o#o#o.#o#.##o.#o#ooooo#.ooo..oo##.#o.#o#....o."
+  tab = open_tab("/?day=2027-01-04&wing=labyrinth")
+  tab.store(:unsent, "minotaur", `{"puzzles":{"2027-01-04 labyrinth":{"marks":"` + marks + `"}}}`)
+  tab.click("Step 40, in C2")
+  tab
+}
+
+test "four penciled steps fit a small phone, and don't move what's below the panel" {
+  set_time_limit(120s)
+  (tab, panel) = (open_at_a_crossing(), css(".reading"))
+  tab.resize(340, 800)
+  expect tab.count(css(".pencil")) == 4 and tab.count(css(".gap:not(.unknown)")) == 3
+  expect not tab.overflows_horizontally(css("html")) and not tab.overflows_horizontally(panel)
+
+  height = tab.bounding_box(panel).height
+  click_room(tab, "A1")
+  expect tab.bounding_box(panel).height == height
+}
+
+test "a page of four lines with a blot fits a small phone" {
+  set_time_limit(120s)
+  tab = open_tab("/?day=2027-01-10&wing=labyrinth")
+  tab.resize(340, 800)
+  expect heading(tab) == "Room B5, 4 visits, so 4 openings" and tab.count(css(".gap.unknown")) == 2
+  expect not tab.overflows_horizontally(css("html"))
+}
