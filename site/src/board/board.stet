@@ -70,7 +70,12 @@ pub view Board() {
     <Gate gate={game.book.gate()}/>
     <Flags floor={game.plan.grid} warnings={game.warnings}/>
     <Leaves book={game.book}/>
-    <Choice floor={game.plan.grid} chosen={game.chosen} gaps={game.visits.gaps} known={game.thread}/>
+    <Choice
+      floor={game.plan.grid}
+      chosen={game.chosen}
+      gaps={game.visits.gaps}
+      known={game.thread}
+    />
     <Walls plan={@draft.ink}/>
     <Chalk strokes={@draft.chalk}/>
     <Workings known={game.thread} book={game.book} plan={game.plan}/>

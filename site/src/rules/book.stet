@@ -145,6 +145,7 @@ pub fn Book.allows(self, room: Room, step: Int) -> Bool {
 pub fn Book.branch_after(self, left: Int) -> Branch? {
   claim if result is some(branch) {
     branch.left == left
+      and branch.size == (branch.back - left) / 2
       and @signed_at(left) == branch.room
       and @signed_at(branch.back) == branch.room
       and are_consecutive(@tour, branch.room, left, branch.back)
