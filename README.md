@@ -113,13 +113,23 @@ The book:
 
 - **A page lists all of its room’s visits in order,** each as its true step or as a blot
   (`Book.page`). The room has an opening for each line (`has_an_opening_for_each_line`).
-- **A gap measures a branch just when two neighboring lines of a page can both be read**
+- **The book measures a branch just when two neighboring lines of a page can both be read**
   (`measures_to_the_next_line`). She wasn’t in that room between them, and the size is the true
   number of rooms in the branch (`Book.branch_after`).
 - **A blot can hide just the steps that fit between the numbers around it, and are written on no
   page.** So what’s under it makes no difference, and a real visit is never ruled out
   (`Book.allows`).
 - **A puzzle’s book is about the maze that your marks are judged by** (`Puzzle`).
+
+Pencil:
+
+- **A page’s own numbers stay as they’re written, and pencil never passes for one.** Pencil shows
+  only steps that the thread puts in that room, and a room with no page shows them all (`Visits.new`).
+  That a settled blot does show its number is only tested.
+- **A size is half the gap between two neighboring numbers,** and there’s none beside a blot
+  (`Visits.new`). Which gaps get one in a room with no page is only tested.
+- **Whatever you mark, the gap between two of the book’s own numbers gives the book’s own size**
+  (`keeps_the_books_branches`).
 
 Your plan:
 
@@ -185,18 +195,21 @@ These stop with a panic if they fail. That they never do is only tested.
   through a marked wall. The words about a mistake are tested by examples.
 - The solver’s tactics find only true marks, and hints can finish a puzzle from any true plan.
 - True marks never lead the thread astray, and wrong ones snag it as described above.
+- **With true marks, each penciled step is a real visit, and each size is a real branch’s.** With all
+  the marks, every visit is shown and every gap is measured.
+- Two mazes with the same gate and pages get the same pencil from the same marks.
 - A warning uses nothing of the book but the number of lines on each page.
 - A saved plan and its chalk read back the same, and are kept where Stet restores them after a
   crash. No test kills the browser.
-- All that the page draws and does: marking, showing a win, the thread, the flags, undo, saving, two
-  tabs at once, the keyboard, the change of day and the replay. That includes that chalk never wins,
-  and that a supposition has no hints.
+- All that the page draws and does: marking, showing a win, the thread, the pencil, the flags, undo,
+  saving, two tabs at once, the keyboard, the change of day and the replay. That includes that chalk
+  never wins, and that a supposition has no hints.
 
 ## The code
 
 | In site/src | What it has |
 |-|-|
-| rules/ | The maze, the tour, the book, the player’s ink and chalk, the thread and the warnings, with the proofs |
+| rules/ | The maze, the tour, the book, the player’s ink and chalk, the thread, the pencil and the warnings, with the proofs |
 | logic/ | The solver’s tactics, the puzzle setter, the hints, and the words for hints and warnings |
 | state/ | The open puzzle, saving, the keys and the replay’s clock |
 | board/, panels/, finale/ | The views, each with its styles |
