@@ -11,8 +11,9 @@ import ./geometry { in_room, on_edge }
 pub view Choice(floor: Grid, chosen: Room, gaps: [Gap], known: Thread) {
   for line, gap in gaps key line {
     :branch(left, back, _) = gap else continue
+    within = known.sightings().filter(it => left < it.step < back)
     for room in floor.rooms() key room.slot() {
-      if not known.steps_in(room).any(step => left < step < back) { continue }
+      if not within.any(it => it.room == room) { continue }
       <rect
         class="tint branch-{line}"
         data-room={room.name()}
