@@ -98,10 +98,10 @@ gate and what the pages show, and true marks never draw one.
 
 ### Proved
 
-The proofs are about the values in rules/ and logic/, and the calls that return. They don’t rule out
-a panic, and say nothing of what a view draws or which values the page passes to a rule.
+These proofs are about the code in rules/ and logic/, and don’t rule out a panic. That the page hands
+that code the right values, and draws and saves its answers faithfully, is only tested.
 
-The maze and the tour, for every value of the type `Maze`:
+The maze and the tour:
 
 - **The maze has no loops.** Nobody can walk in a ring through its openings (`has_no_loops`).
 - **It has no sealed rooms.** Her tour reaches every one (`reaches_every_room`).
@@ -112,35 +112,34 @@ The maze and the tour, for every value of the type `Maze`:
 The book:
 
 - **A page lists all of its room’s visits in order,** each as its true step or as a blot
-  (`Book.page`). The room has an opening for each line (`has_an_opening_for_each_line`).
-- **The book measures a branch just when two neighboring lines of a page can both be read**
+  (`Book.page`). The room has an opening for each line, counting the gate
+  (`has_an_opening_for_each_line`).
+- **The book gives a branch’s size just when two neighboring lines of a page can both be read**
   (`measures_to_the_next_line`). She wasn’t in that room between them, and the size is the true
   number of rooms in the branch (`Book.branch_after`).
-- **A blot can hide just the steps that fit between the numbers around it, and are written on no
-  page.** So what’s under it makes no difference, and a real visit is never ruled out
-  (`Book.allows`).
+- **The book doesn’t give away what’s under a blot.** It allows any step there that fits between the
+  numbers around it and can’t be read on a page. It never rules out a real visit (`Book.allows`).
 - **A puzzle’s book is about the maze that your marks are judged by** (`Puzzle`).
 
-Pencil:
+Pencil comes from the thread, and nothing is proved of the thread. So it’s only tested that true marks
+give true steps and sizes in pencil. This much is proved:
 
-- **A page’s own numbers stay as they’re written, and pencil never passes for one.** Pencil shows
-  only steps that the thread puts in that room, and a room with no page shows them all (`Visits.new`).
-  That a settled blot does show its number is only tested.
+- **A page’s own numbers stay as they’re written, and pencil never passes for one** (`Visits.new`).
+- **Pencil shows only steps that the thread puts in that room,** and a room with no page shows them
+  all (`Visits.new`). That a settled blot shows a number, and the right one, is only tested.
 - **A size is half the gap between two neighboring numbers,** and there’s none beside a blot
   (`Visits.new`). Which gaps get one in a room with no page is only tested.
-- **Whatever you mark, the gap between two of the book’s own numbers gives the book’s own size**
+- **Whatever you mark, two written numbers on neighboring lines give their branch’s true size**
   (`keeps_the_books_branches`).
 
 Your plan:
 
 - **An edge has the same mark on both sides,** and the outer wall and the gate never change (`Plan`).
-  Marking one edge changes no other (`Plan.set`).
-- **Repeating your change on another tab’s plan alters just the edges that you changed**
-  (`Plan.with_change`, and for ink `Draft.with_change`). That every save goes through these is only
-  tested.
+- **Marking one edge changes no other.** That’s proved of a plan by itself (`Plan.set`). Your moves
+  go through the code that chooses between ink and chalk, and there it’s only tested.
 - **A plan wins just when it has no false mark, and has all the walls or all the openings**
   (`Plan.solves`). No other maze with that gate fits a winning plan (`a_win_leaves_no_doubt`).
-- **The plan that’s made for the replay has the maze’s own walls and openings** (`Plan.of`).
+- **The replay’s plan has the maze’s own walls and openings** (`Plan.of`).
 
 Chalk:
 
@@ -150,28 +149,33 @@ Chalk:
   changes an inked edge, or one that had no chalk (`Draft.ended`).
 - **Marking leaves the premise on its edge until you rub it out** (`Draft.set`). That the next oldest
   then takes over is only tested.
-- **A change that’s made while supposing alters no ink, if it’s repeated on a draft that another tab
-  has changed.** Ink from a tab that missed the supposition stays, and removes just the chalk under
-  it (`Draft.with_change`). Telling one supposition from the next is only tested.
+
+A tab that missed another’s save (`Draft.with_change`):
+
+- **Its ink changes just the edges that you marked or cleared.** It removes just the chalk under it,
+  though the page drops the rest if that ink wins.
+- **Its chalk changes no ink.** How two tabs’ chalk is combined is only tested, and so is telling one
+  supposition from the next.
 
 Warnings:
 
 - **True marks never draw a warning** (`warnings_for`).
 - **A page gets a warning just when it has too many openings or too many walls,** with both numbers
-  right (`warnings_for`). That just the rooms on a ring, and just the sealed ones, get those warnings
-  is only tested, against a slow model, and so is their order.
+  right (`warnings_for`). Which rooms are flagged for a loop or as sealed, and which warning comes
+  first, are only tested.
 
 The hints:
 
-- **A hint’s branch is measured only from visits known to be consecutive.** You can read both on
-  neighboring lines of one page, and its size is the true one (`hint_for`).
-- **That hint begins with the branch’s own steps, room and size.** If it calls the branch whole and
-  counts the lit rooms, that’s the same number (`explain`). All its other words are only tested, and
-  so is that no other kind of hint gives a size.
+- **A hint about a branch measures it only from visits known to be consecutive.** You can read both
+  on neighboring lines of one page, and the size is the true one (`hint_for`). That no other kind of
+  hint gives a size is only tested.
+- **Its first sentence gives that branch’s steps, room and size.** If it says that the lit rooms are
+  the whole branch, their count is that size too (`explain`). All other words of hints are only tested.
 - **A new hint points out a mistake just when you’ve made one.** It never calls a true mark a
   mistake, and counts the others exactly (`hint_for`). That you always get a hint is only tested.
-- **A hint doesn’t stand on marks that have changed.** A mistake’s stands only while that mark does,
-  and a deduction only while each edge that it doesn’t mark is as it was (`Hint.remaining`).
+- **A hint about a mistake goes when you change that mark** (`Hint.remaining`). That it goes when you
+  change another, which keeps its count of mistakes right, is only tested.
+- **Any other hint goes when you change an edge that it doesn’t ask you to mark** (`Hint.remaining`).
 - **A hint’s reasoning compares at most three walks, of at most six steps each** (`Deduction`).
 
 ### Checked on every call
