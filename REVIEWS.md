@@ -1,5 +1,61 @@
 # Reviews
 
+## January 8, 2027, at 01620ae
+
+**I found two bugs.** The first loses marks, but needs a crash and an early click. The second is small.
+
+### Bugs
+
+1. **After a crash, a click while the page is opening loses the last marks for good.**
+   - **Input:** in a new Chromium profile, open the Labyrinth of January 8, 2027, and wall A1-A2. Wait
+     7 seconds, and wall B1-B2, C1-C2, D1-D2 and E1-E2. Wait 5 seconds, and kill the browser with
+     SIGKILL. Start it again with the CPU slowed 6 times, as on a slow phone, and open the same address.
+     After 1.2 seconds, while the page is still blank, click where F1-F2 will be.
+   - **Right answer:** the five walls are there, with or without the new one. README.md says that a
+     saved plan is kept where it's restored after a crash. With no click all five come back, and a click
+     a second after the board appears makes six.
+   - **What it did:** it showed only A1-A2 and F1-F2, in three runs of three. There was no notice, and a
+     reload didn't bring the other four back.
+   - **Reach:** the board first appears with old marks, for about 0.1 seconds at full speed and 0.4 when
+     slowed. A mark made then loses them too, at either speed, and even in another puzzle: W in the
+     Palace lost the Labyrinth's four walls. I killed the browser only within seconds of the marks.
+     Stet's guide puts up to a minute of saves at risk in a crash.
+2. **A lapsed hint doesn't always return, and is then counted again.**
+   - **Input:** in a blank Gallery of January 8, 2027, press H three times, to ask, follow and ask
+     again. Press Undo, which leaves the board blank.
+   - **Right answer:** the first hint, "Mark 2 openings", shows again, and the count stays at 2.
+     README.md says "A lapsed hint returns, uncounted, whenever the marks go back to what they were when
+     you asked", and gives no exception.
+   - **What it did:** no hint showed. H gave that same first hint, and the count went to 3. It's also
+     lost, and counted again, after a reload or a look at another wing. If only the newest hint of a
+     visit is meant to return, it's README.md that's wrong.
+
+### What else I tried
+
+The page was the release build, in Chromium. I tried no other browser, and no real screen reader.
+
+- **185 puzzles, solved from the drawn pages alone** by a separate solver, and then played with the
+  mouse and keys in four window sizes. Each had one solution, and won on just the right mark. 916 hints
+  and 2,890 panels, with their tints and thread, agreed with that solution.
+- **Their replays:** the line follows the true tour, and the slider, exhibits and remarks agree at every
+  step. I also changed wings, undid the win and started over during a replay.
+- **360 complete wrong mazes,** each with one opening moved. All snagged, and none won.
+- **All 18,265 puzzles of the next ten years** are set without a panic.
+- **The tests of rules/, the setter and the pinned puzzles, run as JavaScript.** All 62 pass.
+- **The surroundings:** ten locales, including Thai, Persian and Arabic; forced colors; storage that's
+  denied; a clock set back; odd addresses; Caps Lock; a held Enter; keys during a drag; and six sizes
+  of touch screen.
+
+### For the owner to decide
+
+The six points of the review below are still open. These are new, and all are small.
+
+1. **How to play sometimes shows the day's answer.** Its solved example is the same maze as the Porch
+   of May 2, 2027, and of six other mornings in ten years. On nine mornings, the first of them July 7,
+   2027, the Porch has the same maze as the day before.
+2. **A drag that's begun in chalk can end in ink.** Suppose, drag from A2 to C2, and press X before
+   letting go. Both openings are inked.
+
 ## January 8, 2027, at e1b16db
 
 **I found no bug.**
