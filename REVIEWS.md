@@ -12,7 +12,7 @@
      SIGKILL. Start it again with the CPU slowed 6 times, as on a slow phone, and open the same address.
      After 1.2 seconds, while the page is still blank, click where F1-F2 will be.
    - **Right answer:** the five walls are there, with or without the new one. README.md says that a
-     saved plan is kept where it's restored after a crash. With no click all five come back, and a click
+     saved plan is kept where it's restored after a crash. With no click all five come back, and a mark
      a second after the board appears makes six.
    - **What it did:** it showed only A1-A2 and F1-F2, in three runs of three. There was no notice, and a
      reload didn't bring the other four back.
@@ -51,7 +51,7 @@ The page was the release build, in Chromium. I tried no other browser, and no re
 The six points of the review below are still open. These are new, and all are small.
 
 1. **How to play sometimes shows the day's answer.** Its solved example is the same maze as the Porch
-   of May 2, 2027, and of six other mornings in ten years. On nine mornings, the first of them July 7,
+   of May 2, 2027, and of six other mornings in ten years. On ten mornings, the first of them July 7,
    2027, the Porch has the same maze as the day before.
 2. **A drag that's begun in chalk can end in ink.** Suppose, drag from A2 to C2, and press X before
    letting go. Both openings are inked.
