@@ -2,8 +2,10 @@
 """Kills the browser, and plays while the built page is opening again."""
 import functools
 import http.server
+import json
 import os
 import shutil
+import string
 import sys
 import tempfile
 import threading
@@ -70,12 +72,19 @@ def walls_under_row_1(browser):
     ]
 
 
+def saved_puzzles(browser):
+    text = browser.evaluate(
+        """Object.entries(localStorage).find(([key]) => key.endsWith("/minotaur"))?.[1]"""
+    )
+    return json.loads(text)["puzzles"] if text else {}
+
+
 def crash():
-    """Leaves a profile as a crash does, and returns where F1-F2 is in the Labyrinth."""
+    """Leaves a profile as a crash does. Returns what was saved, and where some edges are drawn."""
     with Browser(crashed) as browser:
         play(browser, "labyrinth")
         click_edges(browser, FIVE_WALLS[:1])
-        sixth = point_of(browser, "F1-F2")
+        places = {edge: point_of(browser, edge) for edge in FIVE_WALLS + ["F1-F2"]}
         time.sleep(1)
         browser.quit()
 
@@ -84,12 +93,22 @@ def crash():
     with Browser(crashed) as browser:
         play(browser, "labyrinth")
         click_edges(browser, FIVE_WALLS[1:])
+        play(browser, "porch")
+        click_edges(browser, ["A1-A2", "C1-C2", "A3-B3", "B3-C3"])
+        for wing, keys in [("gallery", "cwa"), ("palace", "hhh")]:
+            play(browser, wing)
+            for key in keys:
+                browser.press(key)
         time.sleep(5)
+        saved = saved_puzzles(browser)
+
+    assert saved["2027-01-08 porch"]["is_solved"] and saved["2027-01-08 gallery"]["chalk"]
+    assert saved["2027-01-08 palace"]["hints"] == 2
 
     # Chromium writes localStorage when it likes, so this makes sure that it hadn't yet.
     shutil.rmtree(local_storage)
     shutil.copytree(folder / "older", local_storage)
-    return sixth
+    return saved, places
 
 
 def after_the_crash():
@@ -123,6 +142,62 @@ def check_the_five_walls(title, wing, move, is_blind=False):
                 failures.append(f"{title} left the walls {walls}")
 
 
+def make_every_move(browser):
+    """Ends with the mouse held down on a wall that the crash took."""
+    for key in string.ascii_lowercase:
+        browser.press(key)
+    for place in places.values():
+        browser.click(place)
+        browser.click(place, "right")
+
+    # The second round answers any question that the first has raised.
+    for buttons in ("main button:not([role=tab])", "dialog button:last-child"):
+        browser.evaluate(f"document.querySelectorAll('{buttons}').forEach(it => it.click())")
+    browser.mouse("mousePressed", places["B1-B2"])
+
+
+def includes(later, earlier):
+    """Whether one puzzle's work has all of another's ink, chalk, win and hints."""
+    return (
+        len(later["marks"]) >= len(earlier["marks"])
+        and all(was in (".", now) for was, now in zip(earlier["marks"], later["marks"]))
+        and later.get("chalk", "").startswith(earlier.get("chalk", ""))
+        and later["is_solved"] >= earlier["is_solved"]
+        and later["hints"] >= earlier["hints"]
+    )
+
+
+def check_that_nothing_is_lost(wing):
+    with after_the_crash() as browser:
+        browser.run_before_each_page(SLEEPING_DISK)
+        browser.visit(address(wing))
+        browser.wait_for("h1")
+        assert saved_puzzles(browser) != saved, "the crash took nothing"
+        make_every_move(browser)
+        browser.evaluate("wake_disk()")
+        browser.wait_for("#board, #replay")
+        time.sleep(0.5)
+        browser.mouse("mouseReleased", places["B1-B2"])
+        found = saved_puzzles(browser)
+        for name, work in saved.items():
+            if name not in found or not includes(found[name], work):
+                failures.append(f"Early moves in the {wing} lost work in {name}")
+
+
+def check_that_it_plays_without(*denied):
+    with Browser(tempfile.mkdtemp(dir=folder)) as browser:
+        for name in denied:
+            browser.run_before_each_page(
+                f"""Object.defineProperty(window, "{name}", {{
+                  get() {{ throw new DOMException("Denied", "SecurityError") }}
+                }})"""
+            )
+        play(browser, "labyrinth")
+        click_edges(browser, FIVE_WALLS)
+        if walls_under_row_1(browser) != FIVE_WALLS:
+            failures.append(f"A first visit without {denied} couldn't be played")
+
+
 if not PROGRAM:
     Path(os.environ["SKIP_FILE"]).write_text("Chromium isn't installed.")
     sys.exit()
@@ -135,11 +210,18 @@ failures = []
 with tempfile.TemporaryDirectory(ignore_cleanup_errors=True) as name:
     folder = Path(name)
     crashed = folder / "crashed"
-    sixth = crash()
+    saved, places = crash()
+    sixth = places["F1-F2"]
 
     check_the_five_walls("A click on the board", "labyrinth", lambda it: it.click(sixth))
     check_the_five_walls("A blind click", "labyrinth", lambda it: it.click(sixth), is_blind=True)
     check_the_five_walls("W in the Palace", "palace", lambda it: it.press("w"))
     check_the_five_walls("A hint", "labyrinth", lambda it: it.press("h"))
+
+    for wing in ("porch", "gallery", "palace", "labyrinth"):
+        check_that_nothing_is_lost(wing)
+
+    check_that_it_plays_without("indexedDB")
+    check_that_it_plays_without("indexedDB", "localStorage", "sessionStorage")
 
 sys.exit("\n".join(failures) or None)
