@@ -10,7 +10,7 @@ It’s written in Stet, and drawn in HTML and SVG. Stet’s pages are experiment
 been tried only in Chromium.
 
     stet run --watch    # serves the page, and prints its address
-    stet test           # runs the tests, some of which need Chromium
+    stet test           # runs the tests, some of which need Chromium; --scripts adds test/crash.py
     stet prove          # proves the claims
     stet release        # writes the site to site/dist
 
@@ -36,6 +36,15 @@ the address names that puzzle. An address may open a future morning, though the 
 Marks and the count of hints are kept in your browser, and starting over doesn’t reset that count.
 Undo lasts until you reload or leave the puzzle, or another tab changes its marks, or begins or ends
 its supposition.
+
+### Saving
+
+- After a crash, the last saves come back as the page opens. The game appears only once they have, so
+  a click or a key before then does nothing. It appears on a first visit too, and when storage is
+  denied. If the browser’s IndexedDB never answers, that takes 40 seconds.
+- A crash can still lose a move made in its last instant, before Stet’s copy in IndexedDB reached the
+  disk. If the browser refuses that copy, or can’t read it at the next opening, a crash can lose the
+  last minute of moves.
 
 ### Pencil
 
@@ -186,6 +195,7 @@ These stop with a panic if they fail. That they never do is only tested.
 - The marks that a hint proposes are true. If it comes from the setter’s solution and lists walks,
   your walls leave at least one of them possible.
 - A plan is judged only by a maze of its own size.
+- Nothing is saved while the page is opening.
 
 ### Only tested
 
@@ -203,8 +213,10 @@ These stop with a panic if they fail. That they never do is only tested.
   the marks, every visit is shown and every gap is measured.
 - Two mazes with the same gate and pages get the same pencil from the same marks.
 - A warning uses nothing of the book but the number of lines on each page.
-- A saved plan and its chalk read back the same, and are kept where Stet restores them after a
-  crash. No test kills the browser.
+- A saved plan and its chalk read back the same.
+- **No move made while the page is opening loses what was saved.** test/crash.py kills Chromium, and
+  plays before the saves are back. The page knows that they are because Stet answers a call about a
+  file only afterward. Stet doesn’t promise that order, so run the script after upgrading it.
 - All that the page draws and does: marking, showing a win, the thread, the pencil, the flags, undo,
   saving, two tabs at once, the keyboard, the change of day and the replay. That includes that chalk
   never wins, and that a supposition has no hints.

@@ -14,8 +14,6 @@ import ./state/game
 import ./state/keys
 
 view Page() {
-  live puzzle_name = "{game.day} {game.wing.name}"
-
   <div class="page dark" on.keydown={keys.press(event, keys.anywhere)}>
     <header class="masthead">
       <hgroup>
@@ -25,25 +23,31 @@ view Page() {
       <Mornings/>
       <Help/>
     </header>
-    <main>
-      <Wings/>
-      <tabs.Panel id="wings" class="game">
-        <div class="play-area">
-          if game.is_solved { <Replay key={@puzzle_name}/> } else { <Board key={@puzzle_name}/> }
-          <Tools/>
-        </div>
-        <div class="panels">
-          <Host/>
-          if game.is_solved {
-            <Remarks/>
-          } else {
-            <Reading room={game.chosen} book={game.book} visits={game.visits}/>
-            <Itinerary/>
-          }
-        </div>
-      </tabs.Panel>
-    </main>
+    if game.is_opening { <p class="muted">"Fetching your marks…"</p> } else { <Game/> }
     <dialog.ConfirmDialog/>
     <tooltips.Tooltips/>
   </div>
+}
+
+view Game() {
+  live puzzle_name = "{game.day} {game.wing.name}"
+
+  <main>
+    <Wings/>
+    <tabs.Panel id="wings" class="game">
+      <div class="play-area">
+        if game.is_solved { <Replay key={@puzzle_name}/> } else { <Board key={@puzzle_name}/> }
+        <Tools/>
+      </div>
+      <div class="panels">
+        <Host/>
+        if game.is_solved {
+          <Remarks/>
+        } else {
+          <Reading room={game.chosen} book={game.book} visits={game.visits}/>
+          <Itinerary/>
+        }
+      </div>
+    </tabs.Panel>
+  </main>
 }

@@ -33,6 +33,10 @@ Progress is Json
 
 data Asked { advice: Hint, plan: Plan }
 
+// A save made before a crash's losses are put back would replace them. So nothing can be played
+// yet.
+pub var is_opening = true
+
 pub var today = local_today()
 pub var day = Date.parse(router.query("day") else "") else local_today()
 pub var wing = Wing.from_name(router.query("wing") else "") else Wing.courtyard
@@ -85,6 +89,14 @@ pub live chosen =
 pub live visits = Visits(@book, @plan, @thread, @chosen)
 
 fn local_today() -> Date { locale.local_date(Clock.now()) else time.date(Clock.now()) }
+
+// Stet puts back what a crash took before it answers any call about a file, even one that isn't
+// there. Its guide doesn't promise that order, so test/crash.py checks it.
+task wait_for_the_saves {
+  _ = await Storage.get_file("minotaur")
+  @progress.read_again()
+  @is_opening = false
+}
 
 // Midnight offers a new maze, but doesn't take away the one that's open.
 task watch_the_date {
@@ -178,14 +190,14 @@ fn ask_for_hint() {
   if advice is :next(step) { choose(step.reason.room()) }
   @asked = Asked { advice, plan: @plan }
   (name, so_far) = (saved_name(@wing), @work)
-  @progress.change(it => it.puzzles.get_or_insert(name, so_far).hints += 1)
+  save(it => it.puzzles.get_or_insert(name, so_far).hints += 1)
 }
 
 // This tab may have missed another's save, so only its change is made to the marks that are saved.
 fn keep(changed: Draft) {
   (name, so_far) = (saved_name(@wing), @work)
   (blank, before, maze) = (@blank_plan, @draft, @puzzle.tour.maze)
-  @progress.change(it => {
+  save(it => {
     edit saved = it.puzzles.get_or_insert(name, so_far)
     if before.is_supposing and saved.suppositions_ended != so_far.suppositions_ended { return }
 
@@ -199,6 +211,12 @@ fn keep(changed: Draft) {
   })
 
   @last_kept = changed
+}
+
+fn save(change: pure fn(edit Progress)) {
+  if @is_opening { panic("nothing can be played until the saves are back") }
+
+  @progress.change(change)
 }
 
 fn work_on(which: Wing) -> Work {

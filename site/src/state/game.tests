@@ -114,7 +114,7 @@ test "whatever is done in a tab that missed a save changes only what the player 
   expect tab.stored(:unsent, "minotaur") == saved_porch(marks, u32(hints))
 }
 
-// A test can't kill its browser, so this looks in the one area that Stet puts back after a crash.
+// This is the one area that Stet puts back after a crash, which test/crash.py tries for real.
 test "marks and hints are saved where they outlast a killed browser" {
   tab = open_tab(porch)
   for key in ["w", "h"] { tab.press(key) }

@@ -32,6 +32,7 @@ pub const anywhere: List<Command<Order>> = [
 var listener = shortcuts.Listener()
 
 pub fn press(event: KeyEvent, commands: [Command<Order>]) {
+  if game.is_opening { return }
   order = @listener.press(event, commands) else return
   match order {
     :move(side) => if game.plan.grid.across(game.chosen.edge(side)) is some(next) {
