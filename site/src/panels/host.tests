@@ -141,3 +141,33 @@ test "no hint is seen, followed, asked for or counted during a supposition" {
   solve_porch(tab)
   expect said(tab).contains("You mapped the Porch with 1 hint.")
 }
+
+test "Undo and Redo bring back each of two lapsed hints, uncounted" {
+  tab = open_tab("/?day=2027-01-08&wing=gallery")
+  press_keys(tab, "h h h ctrl+z")
+  expect tab.count(css(".wall, .opening")) == 0
+  expect tab.is_visible("Mark 2 openings") and said(tab).contains("A1")
+  expect (tab.stored(:unsent, "minotaur") else "").contains(`"hints":2,`)
+
+  tab.press("ctrl+shift+z")
+  expect tab.is_visible("Mark 3 openings") and said(tab).contains("B5")
+  expect (tab.stored(:unsent, "minotaur") else "").contains(`"hints":2,`)
+}
+
+test "asking again for the last hint is free after a reload, or a look at another wing" {
+  set_time_limit(120s)
+  (keys, count) = each(("h", "1 hint"), ("h h", "2 hints"))
+  tab = open_tab(porch)
+  press_keys(tab, keys)
+  if each(true, false) {
+    tab.reload()
+  } else {
+    for title in ["Gallery", "Porch"] { choose_wing(tab, title) }
+  }
+
+  expect tab.is_visible("Ask for a hint")
+  tab.press("h")
+  expect tab.count(css(".proposal")) > 0
+  solve_porch(tab)
+  expect said(tab).contains("You mapped the Porch with {count}.")
+}
