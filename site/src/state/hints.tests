@@ -1,0 +1,99 @@
+// Which hint shows, and which are counted, whatever the player has done in between.
+import json { Json }
+import random
+import test_tabs { BrowserTab, css, open_tab }
+import ../playing { choose_wing, porch, press_keys, said }
+
+with test_tabs
+
+data SavedPuzzle { marks: Text = "", hints: Int = 0 }
+SavedPuzzle is Json
+
+data Saved { puzzles: Map<Text, SavedPuzzle> = Map() }
+Saved is Json
+
+// A blank plan has no marks, whether or not it has been played.
+fn marks_and_count(tab: BrowserTab, wing: Str) -> (Text, Int) {
+  saved = json.decode<Saved>(tab.stored(:unsent, "minotaur") else `{}`)
+  work = saved.puzzles.get("2027-01-08 {wing}") else SavedPuzzle {}
+  (if work.marks.replace(".", "").is_empty() { "" } else { work.marks }, work.hints)
+}
+
+data Seen { marks: Text, words: Text }
+
+const moves: List<Text> = [
+  "h", "h", "h", "h", "h", "w", "a", "ctrl+z", "ctrl+z", "ctrl+z", "ctrl+z", "ctrl+shift+z",
+  "c s x", "reload", "look away",
+]
+
+test "a hint returns with its marks, and asking is counted unless it repeats the last counted" {
+  set_time_limit(240s)
+  var rng = random.new(each(0..8))
+  var seen = List<Seen>(), count = 0
+  var last_counted: Text? = none
+  tab = open_tab("/?day=2027-01-08&wing=courtyard")
+  for _ in 0..50 {
+    move = moves[rng.below(moves.size)]
+    is_asking = move == "h" and tab.is_visible("Ask for a hint")
+    match move {
+      "reload" => tab.reload()
+      "look away" => for title in ["Porch", "Courtyard"] { choose_wing(tab, title) }
+      else => press_keys(tab, move)
+    }
+
+    (marks, saved_count) = marks_and_count(tab, "courtyard")
+    if move is "reload" | "look away" { seen.clear() }
+    if is_asking {
+      seen.push(Seen { marks, words: said(tab) })
+      if last_counted != marks { count += 1 }
+      last_counted = marks
+    }
+
+    expect saved_count == count
+    if seen.is_empty() { expect tab.count(css(".proposal")) == 0 }
+
+    // Only a newer hint may show in its place.
+    if seen.find_last_where(it => it.marks == marks) is some(at) {
+      expect seen[at..].map(it => it.words).has(said(tab)) and not tab.is_visible("Ask for a hint")
+    }
+  }
+}
+
+test "of two hints that could show, the newer does" {
+  tab = open_tab(porch)
+  press_keys(tab, "w h")
+  expect tab.is_visible("Rub it out")
+  press_keys(tab, "ctrl+z h ctrl+shift+z")
+  expect tab.is_visible("Mark 4 openings") and marks_and_count(tab, "porch") == ("...#........", 2)
+}
+
+test "each puzzle has its own last counted hint" {
+  tab = open_tab(porch)
+  for _ in 0..2 {
+    for label in ["Previous morning", "Next morning"] {
+      tab.press("h")
+      tab.click(label)
+    }
+  }
+
+  expect (tab.stored(:unsent, "minotaur") else "").split_text(`"hints":1,`).list().size == 3
+}
+
+test "a hint that returns with a save that the tab missed isn't counted again" {
+  tab = open_tab(porch)
+  press_keys(tab, "h h h w")
+  saved = tab.stored(:unsent, "minotaur") else ""
+  (marks, _) = marks_and_count(tab, "porch")
+  tab.store(:unsent, "minotaur", saved.replace(marks, "............"), is_heard: false)
+  tab.press("h")
+  expect tab.is_visible("Mark 4 openings") and marks_and_count(tab, "porch") == ("", 2)
+}
+
+test "a count from an earlier release stays, and the next hint adds to it" {
+  tab = open_tab(porch)
+  tab.store(:unsent, "minotaur", `{"puzzles":{"2027-01-08 porch":{"marks":"","hints":3}}}`)
+  tab.reload()
+  expect marks_and_count(tab, "porch") == ("", 3)
+  tab.press("h")
+  expect marks_and_count(tab, "porch") == ("", 4)
+}
