@@ -24,8 +24,11 @@ been tried only in Chromium.
   contradict the book, pass an opening by, or go through one twice in the same direction.
 - A hint points out a mistake, or else explains one deduction, which you can mark or have marked.
 - A hint stays while one of its own edges is marked wrongly, since a click passes through a wall on
-  the way to an opening. A lapsed hint returns, uncounted, whenever the marks go back to what they
-  were when you asked.
+  the way to an opening. Until you reload or leave the puzzle, every lapsed hint returns, uncounted,
+  when the marks go back to what they were when you asked. If several could show, the newest does.
+- After a reload or a look at another puzzle, no hint shows until you ask. Asking is free if the
+  marks are what they were for that puzzle’s last counted hint, in any tab. Any other asking is
+  counted, even for an earlier hint that you’ve seen, or one that an earlier release counted.
 - With the keyboard, the arrows choose a room, W, A, S and D mark its sides, and H gives a hint. C is
   Suppose, K is Keep, X is Drop and O is Opposite. The letter keys need a Latin layout.
 - You win with all the walls or all the openings marked in ink, and no false mark. There are 15
@@ -219,7 +222,7 @@ These stop with a panic if they fail. That they never do is only tested.
   file only afterward. Stet doesn’t promise that order, so run the script after upgrading it.
 - All that the page draws and does: marking, showing a win, the thread, the pencil, the flags, undo,
   saving, two tabs at once, the keyboard, the change of day and the replay. That includes that chalk
-  never wins, and that a supposition has no hints.
+  never wins, that a supposition has no hints, and which hints return and are counted.
 
 ## The code
 

@@ -23,6 +23,8 @@ data Work {
   // This tells a tab that its supposition is over, even if another has begun.
   suppositions_ended: u32 = 0,
   hints: u32 = 0,
+  // These were the marks when the last hint was counted.
+  hinted_marks: Text? = none,
   is_solved: Bool = false,
 }
 
@@ -41,7 +43,7 @@ pub var today = local_today()
 pub var day = Date.parse(router.query("day") else "") else local_today()
 pub var wing = Wing.from_name(router.query("wing") else "") else Wing.courtyard
 var last_chosen: Room? = none
-var asked: Asked? = none
+var asked: List<Asked> = []
 var history = undo.History<Draft>.new()
 var last_kept: Draft? = none
 
@@ -73,8 +75,9 @@ pub live next_wing = Wing.all
   .filter(it => not @solved_wings.has(it))
   .min_by(it => (Int(it) - Int(@wing)).floor_mod(Wing.all.size))
 
-pub live hint = if @asked is some(asked) and not @is_solved and not @draft.is_supposing {
-  asked.advice.remaining(asked.plan, @plan)
+// Of the hints asked for since this puzzle was opened, this is the newest that fits the marks.
+pub live hint = if not @is_solved and not @draft.is_supposing {
+  @asked.filter_map(it => it.advice.remaining(it.plan, @plan)).last()
 } else {
   none
 }
@@ -111,7 +114,8 @@ pub fn open(new_day: Date, new_wing: Wing) {
   if (new_day, new_wing) == (@day, @wing) { return }
   (@day, @wing) = (new_day, new_wing)
   @history.clear()
-  (@last_chosen, @asked) = (none, none)
+  @asked.clear()
+  @last_chosen = none
   router.replace("?day={new_day}&wing={new_wing.name}")
 }
 
@@ -185,12 +189,16 @@ fn ask_for_hint() {
   // A hint for marks that are out of date would be counted, and then lapse unseen.
   @progress.read_again()
 
-  if @is_solved or @draft.is_supposing { return }
+  if @is_solved or @draft.is_supposing or @hint is not none { return }
   advice = hint_for(@puzzle, @plan) else panic("an unsolved plan always has a hint")
   if advice is :next(step) { choose(step.reason.room()) }
-  @asked = Asked { advice, plan: @plan }
-  (name, so_far) = (saved_name(@wing), @work)
-  save(it => it.puzzles.get_or_insert(name, so_far).hints += 1)
+  @asked.push(Asked { advice, plan: @plan })
+  (name, so_far, marks) = (saved_name(@wing), @work, @plan.symbols())
+  save(it => {
+    edit saved = it.puzzles.get_or_insert(name, so_far)
+    if saved.hinted_marks != marks { saved.hints += 1 }
+    saved.hinted_marks = marks
+  })
 }
 
 // This tab may have missed another's save, so only its change is made to the marks that are saved.

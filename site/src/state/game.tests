@@ -74,9 +74,9 @@ test "another tab ends Undo and Redo just when it changes this puzzle's marks" {
   expect drawn(tab, "wall") == if is_changed { walls } else { "" }
 }
 
-fn saved_porch(marks: Str, hints: u32) -> Text {
+fn saved_porch(marks: Str, hints: u32, hinted_marks: Text? = none) -> Text {
   var saved = Progress {}
-  saved.puzzles["2027-01-08 porch"] = Work { marks, hints }
+  saved.puzzles["2027-01-08 porch"] = Work { marks, hints, hinted_marks }
   json.encode(saved)
 }
 
@@ -111,14 +111,15 @@ test "whatever is done in a tab that missed a save changes only what the player 
     for key in command.words() { tab.press(key) }
   }
 
-  expect tab.stored(:unsent, "minotaur") == saved_porch(marks, u32(hints))
+  hinted_marks: Text? = if hints == 4 { ".#.##......." } else { none }
+  expect tab.stored(:unsent, "minotaur") == saved_porch(marks, u32(hints), hinted_marks)
 }
 
 // This is the one area that Stet puts back after a crash, which test/crash.py tries for real.
 test "marks and hints are saved where they outlast a killed browser" {
   tab = open_tab(porch)
   for key in ["w", "h"] { tab.press(key) }
-  expect tab.stored(:unsent, "minotaur") == saved_porch("...#........", 1)
+  expect tab.stored(:unsent, "minotaur") == saved_porch("...#........", 1, "...#........")
 }
 
 test "play carries on from what the first version saved, even after another puzzle is played" {
@@ -129,7 +130,8 @@ test "play carries on from what the first version saved, even after another puzz
   tab.visit(porch)
   tab.press(key)
   saved = json.decode<Progress>(tab.stored(:unsent, "minotaur") else "")
-  expect saved.puzzles["2027-01-08 porch"] == Work { marks, hints: u32(hints) }
+  hinted_marks: Text? = if key == "h" { marks } else { none }
+  expect saved.puzzles["2027-01-08 porch"] == Work { marks, hints: u32(hints), hinted_marks }
 
   // The old marks don't come back once they're rubbed out.
   for label in ["Start over", "Rub them out"] { tab.click(label) }
@@ -157,7 +159,7 @@ test "marks that can't be saved outlast a hint and an Undo, and are saved once t
 
   tab.set_storage_full(false)
   tab.press("s")
-  expect tab.stored(:unsent, "minotaur") == saved_porch("...#.#..#...", 1)
+  expect tab.stored(:unsent, "minotaur") == saved_porch("...#.#..#...", 1, "...#.#.#....")
 }
 
 // These were recorded from the page as it was first published, as logic/published.tests explains.

@@ -34,7 +34,7 @@ test "a hint returns with its marks, and asking is counted unless it repeats the
   tab = open_tab("/?day=2027-01-08&wing=courtyard")
   for _ in 0..50 {
     move = moves[rng.below(moves.size)]
-    is_asking = move == "h" and tab.is_visible("Ask for a hint")
+    is_asking = move == "h" and tab.is_visible("Ask for a hint") and tab.is_disabled("Drop")
     match move {
       "reload" => tab.reload()
       "look away" => for title in ["Porch", "Courtyard"] { choose_wing(tab, title) }
@@ -50,10 +50,10 @@ test "a hint returns with its marks, and asking is counted unless it repeats the
     }
 
     expect saved_count == count
-    if seen.is_empty() { expect tab.count(css(".proposal")) == 0 }
-
-    // Only a newer hint may show in its place.
-    if seen.find_last_where(it => it.marks == marks) is some(at) {
+    if seen.is_empty() or tab.is_enabled("Drop") {
+      expect tab.count(css(".proposal")) == 0
+    } else if seen.find_last_where(it => it.marks == marks) is some(at) {
+      // Only a newer hint may show in its place.
       expect seen[at..].map(it => it.words).has(said(tab)) and not tab.is_visible("Ask for a hint")
     }
   }
@@ -81,7 +81,7 @@ test "each puzzle has its own last counted hint" {
 
 test "a hint that returns with a save that the tab missed isn't counted again" {
   tab = open_tab(porch)
-  press_keys(tab, "h h h w")
+  press_keys(tab, "h h h h")
   saved = tab.stored(:unsent, "minotaur") else ""
   (marks, _) = marks_and_count(tab, "porch")
   tab.store(:unsent, "minotaur", saved.replace(marks, "............"), is_heard: false)
