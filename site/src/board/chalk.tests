@@ -129,3 +129,28 @@ test "the thread, the tints, the steps and the tally read chalk as they do ink" 
   expect chalked.attribute(round_a3, "d") == inked.attribute(round_a3, "d")
   expect chalked.count(css(".chalk")) == 2 and inked.count(css(".chalk")) == 0
 }
+
+test "a drag that's begun in chalk marks nothing if the supposition ends before it's let go" {
+  set_time_limit(120s)
+  (key, left) = each(("x", ""), ("k", "wall A1-B1"), ("o", "open A1-B1"))
+  (tab, board) = (open_tab(porch), css("#board"))
+  tab.click("Suppose")
+  click_edges(tab, "A1-B1")
+  tab.point_at(board, 50.0, 150.0)
+  tab.pointer_down()
+  tab.point_at(board, 250.0, 150.0)
+  expect marks(tab) == "chalk-wall A1-B1; chalk-open A2-B2 B2-C2; premise A1-B1"
+  tab.press(key)
+  tab.pointer_up()
+  expect marks(tab) == left
+}
+
+test "a click that's held across Drop inks no wall" {
+  tab = open_tab(porch)
+  tab.click("Suppose")
+  tab.point_at(css("#board"), 100.0, 50.0)
+  tab.pointer_down()
+  tab.press("x")
+  tab.pointer_up()
+  expect marks(tab) == ""
+}
