@@ -1,0 +1,76 @@
+// What a click or a drag marks when something else happens before it's let go.
+import test_tabs { BrowserTab, css, open_tab }
+import ../playing { marks, porch, press_keys }
+
+with test_tabs
+
+// A click is on A1-B1, and a drag has gone from A3 to B3.
+fn begin_press(tab: BrowserTab, is_drag: Bool) {
+  (x, y) = if is_drag { (50.0, 250.0) } else { (100.0, 50.0) }
+  tab.point_at(css("#board"), x, y)
+  tab.pointer_down()
+  if is_drag { tab.point_at(css("#board"), 150.0, 250.0) }
+}
+
+fn end_press(tab: BrowserTab, is_drag: Bool) {
+  if is_drag { tab.point_at(css("#board"), 250.0, 250.0) }
+  tab.pointer_up()
+}
+
+test "a press marks nothing if any supposition begins or ends during it, in this tab or another" {
+  set_time_limit(120s)
+  (before, during, is_elsewhere, left) = each(
+    ("", "c", false, ""),
+    ("", "c x", false, ""),
+    ("c", "ctrl+z", false, ""),
+    ("c ctrl+z", "ctrl+shift+z", false, ""),
+    ("c w", "k", false, "wall B1-B2"),
+    ("c w", "o", false, "open B1-B2"),
+    ("c w", "x c", false, ""),
+    ("c w", "x ctrl+z", false, "chalk-wall B1-B2; premise B1-B2"),
+    ("c w x ctrl+z", "ctrl+shift+z", false, ""),
+    ("", "c", true, ""),
+    ("c w", "k", true, "wall B1-B2"),
+    ("c w", "x c", true, ""),
+  )
+  is_drag = each(false, true)
+  tab = open_tab(porch)
+  actor = if is_elsewhere { open_tab(porch) } else { tab }
+  press_keys(tab, before)
+  begin_press(tab, is_drag)
+  press_keys(actor, during)
+  expect marks(tab) == left
+  end_press(tab, is_drag)
+  expect marks(tab) == left
+}
+
+test "a press still marks if no supposition begins or ends during it" {
+  set_time_limit(120s)
+  (before, during, is_drag, left) = each(
+    ("c x", "x k o w", false, "wall A1-B1 B1-B2"),
+    ("w", "ctrl+z", true, "open A3-B3 B3-C3"),
+    ("c", "c k o", false, "chalk-wall A1-B1; premise A1-B1"),
+    ("c x c", "w", true, "chalk-wall B1-B2; chalk-open A3-B3 B3-C3; premise B1-B2"),
+  )
+  tab = open_tab(porch)
+  press_keys(tab, before)
+  begin_press(tab, is_drag)
+  press_keys(tab, during)
+  end_press(tab, is_drag)
+  expect marks(tab) == left
+}
+
+test "a drag in a tab that missed the end of its supposition inks nothing" {
+  tab = open_tab(porch)
+  press_keys(tab, "c x")
+  ended = tab.stored(:unsent, "minotaur")
+  tab.store(:unsent, "minotaur", none)
+  tab.press("c")
+  begin_press(tab, is_drag: true)
+  tab.store(:unsent, "minotaur", ended, is_heard: false)
+
+  // Asking for a hint makes it catch up.
+  press_keys(tab, each("", "h"))
+  end_press(tab, is_drag: true)
+  expect marks(tab) == ""
+}
