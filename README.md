@@ -78,14 +78,16 @@ its supposition.
 - Chalk never wins, and the minotaur gives no verdict on it. When there’s some chalk and enough marks
   to finish, with no warning or snag, he invites you to keep them.
 - No hint can be asked for, followed, seen or counted during a supposition.
+- If one begins or ends while you’re pressing on the board, by a key, Undo, Redo or another tab, that
+  click or drag marks nothing.
 - Beginning it and each way of ending it are one step of Undo and Redo. Start over also ends it.
 - It’s saved with its puzzle, and other tabs show it. Marks saved before there was chalk are ink.
 
 A tab can miss another’s save. It catches up when you next change something in it:
 
-- If it missed the supposition, its ink stays, and replaces any chalk on that edge. Should that ink
-  solve the puzzle, the supposition is dropped. Its Suppose joins the one that’s there, and its Start
-  over leaves that one alone.
+- If it missed the supposition, even in the middle of a press, its ink stays, and replaces any chalk
+  on that edge. Should that ink solve the puzzle, the supposition is dropped. Its Suppose joins the
+  one that’s there, and its Start over leaves that one alone.
 - If it missed the end, its chalk is discarded, and its Keep, Drop and Opposite do nothing, even if
   another supposition has begun.
 - If it only missed some marks, its Keep, Drop and Opposite act on the newest chalk. But Opposite
@@ -222,7 +224,8 @@ These stop with a panic if they fail. That they never do is only tested.
   file only afterward. Stet doesn’t promise that order, so run the script after upgrading it.
 - All that the page draws and does: marking, showing a win, the thread, the pencil, the flags, undo,
   saving, two tabs at once, the keyboard, the change of day and the replay. That includes that chalk
-  never wins, that a supposition has no hints, and which hints return and are counted.
+  never wins, that a supposition has no hints, that a press begun in chalk inks nothing, and which
+  hints return and are counted.
 
 ## The code
 

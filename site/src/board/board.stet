@@ -14,21 +14,27 @@ import ./workings { Workings }
 const main_button = 0
 const right_button = 2
 
-data Press { pointer: Int, gesture: Gesture }
+// A press marks only in the phase in which it began, so that one begun in chalk can't end in ink.
+data Press { pointer: Int, gesture: Gesture, phase: Int }
 
 pub view Board() {
   var press: Press? = none
   var hovered: Spot? = none
 
   // A drag shows as it goes, but becomes part of the draft only when it's let go.
-  live draft = if @press is some(held) { held.gesture.drawn_on(game.draft) } else { game.draft }
+  live draft = if @press is some(held) and held.phase == game.phase {
+    held.gesture.drawn_on(game.draft)
+  } else {
+    game.draft
+  }
 
   fn begin(event: PointerEvent) {
     // A second finger is a pinch or a slip, so it calls off the first one's drag.
     if @press is some(held) and held.pointer != event.id {
       @press = none
     } else if event.button == main_button {
-      @press = Press { pointer: event.id, gesture: Gesture(game.plan.grid, point_of(event)) }
+      gesture = Gesture(game.plan.grid, point_of(event))
+      @press = Press { pointer: event.id, gesture, phase: game.phase }
     } else if event.button == right_button and spot_of(event) is some(:edge(edge)) {
       game.mark(edge, if game.plan.mark(edge) == :open { :blank } else { :open })
     }
@@ -45,8 +51,9 @@ pub view Board() {
     if @press?.pointer != event.id { return }
     held = @press.take() else return
     match held.gesture.tapped(point_of(event)) {
-      some(:edge(edge)) => game.cycle(edge)
       some(:room(room)) => game.choose(room)
+      _ if held.phase != game.phase => {}
+      some(:edge(edge)) => game.cycle(edge)
       none => game.change_draft(held.gesture.drawn_on(game.draft))
     }
   }

@@ -64,6 +64,9 @@ pub live thread = Thread(@book, @plan)
 pub live warnings = warnings_for(@book, @plan)
 pub live is_solved = @draft.ink.solves(@puzzle.tour.maze)
 
+// This goes up by one whenever a supposition begins or ends, in any tab.
+pub live phase = 2 * Int(@work.suppositions_ended) + if @draft.is_supposing { 1 } else { 0 }
+
 pub live solved_wings = Wing.all.filter(it => work_on(it).is_solved)
 
 // Undo mustn't erase what another tab has done since, so it needs the draft as this tab left it.
