@@ -1,6 +1,6 @@
 // What the player is told of a save that can't be read.
-import test_tabs { BrowserTab, css, open_tab, wait }
-import ../playing { click_edges, marks, porch, solve_porch }
+import test_tabs { BrowserTab, TabStorageArea, css, open_tab, wait }
+import ../playing { choose_wing, click_edges, marks, porch, solve_porch }
 
 with test_tabs
 
@@ -30,4 +30,61 @@ test "a save that's cut short gets a notice, until the next save sets it aside" 
   expect tab.stored(:unsent, "minotaur.unread") == cut
   tab.reload()
   expect marks(tab) == "wall A1-B1" and not is_told(tab)
+}
+
+const readable = `{"puzzles":{"2027-01-08 porch":{"marks":"#...........","hints":1}}}`
+
+test "any save that can't be read gets the notice, and any new save ends it" {
+  set_time_limit(120s)
+  damaged = each(
+    "",
+    "moo",
+    readable.first_bytes(readable.size - 1),
+    readable + "x",
+    readable.replace(`"hints":1`, `"hints":-1`),
+    `{"puzzles":[]}`,
+  )
+
+  // The page's first version saved in :local.
+  area: TabStorageArea = each(:unsent, :local)
+  tab = open_tab(porch)
+  tab.store(area, "minotaur", damaged)
+  tab.reload()
+  choose_wing(tab, "Courtyard")
+  tab.press("x")
+  expect is_told(tab) and tab.stored(area, "minotaur") == damaged
+
+  tab.press(each("w", "h", "c"))
+  expect not is_told(tab)
+  tab.reload()
+  expect not is_told(tab)
+  expect tab.stored(area, if area == :local { "minotaur" } else { "minotaur.unread" }) == damaged
+}
+
+test "a save that can be read gets no notice, whichever release wrote it" {
+  tab = open_tab(porch)
+  tab.store(each(:unsent, :local), "minotaur", readable)
+  tab.reload()
+  expect marks(tab) == "wall A1-B1" and not is_told(tab)
+}
+
+test "each open tab is told of the damage, until one of them saves" {
+  (first, second) = (open_tab(porch), open_tab(porch))
+  first.press("w")
+  first.store(:unsent, "minotaur", "moo")
+  expect is_told(first) and is_told(second)
+  second.press("w")
+  expect not is_told(first) and not is_told(second)
+}
+
+test "the notice stays while nothing can be saved in the damaged save's place" {
+  tab = open_tab(porch)
+  tab.store(:unsent, "minotaur", "moo")
+  tab.reload()
+  tab.set_storage_full(true)
+  tab.press("w")
+  expect marks(tab) == "wall B1-B2" and is_told(tab)
+  tab.set_storage_full(false)
+  tab.press("a")
+  expect not is_told(tab) and tab.stored(:unsent, "minotaur.unread") == "moo"
 }
