@@ -48,6 +48,9 @@ its supposition.
 - A crash can still lose a move made in its last instant, before Stet’s copy in IndexedDB reached the
   disk. If the browser refuses that copy, or can’t read it at the next opening, a crash can lose the
   last minute of moves.
+- If the save can’t be read, a notice says that you’re starting afresh. It stays until a new save is
+  made, or you dismiss it. That save sets the damaged text aside, under `minotaur.unread`. A damaged
+  save from the first version is left where it is, and gets the notice only if there’s no newer one.
 
 ### Pencil
 
@@ -245,7 +248,7 @@ code for the earlier ones. Only the pins of the later mornings may then change. 
 none of the pinned mornings would still get past it. package.stet allows only the random draws that
 Stet keeps the same between releases.
 
-The page uses Stet’s look, icons, tabs, dialog, tooltips, shortcuts and extra/undo. It leaves out
+The page uses Stet’s look, icons, tabs, dialog, toasts, tooltips, shortcuts and extra/undo. It leaves out
 extra/zoomable, because a drag on the board draws and mustn’t pan, though the browser’s own pinch
 isn’t blocked. It leaves out extra/data_table, since the steps and the remarks are lists in a fixed
-order, and toasts, since the minotaur’s words have to stay while you think.
+order. The minotaur’s hints and warnings aren’t toasts, since they have to stay while you think.

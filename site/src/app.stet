@@ -1,5 +1,6 @@
 import widgets/dialog
 import widgets/tabs
+import widgets/toasts
 import widgets/tooltips
 import ./board/board { Board }
 import ./finale/remarks { Remarks }
@@ -13,6 +14,14 @@ import ./panels/tools { Tools }
 import ./state/game
 import ./state/keys
 
+// A toast with a button goes when its task is stopped, which a plain one doesn't.
+task tell_of_an_unreadable_save {
+  run while game.is_save_unreadable
+
+  notice = "I couldn’t read your saved marks, so you’re starting afresh."
+  _ = await toasts.show_with_button(notice, "OK", kind: :warning, duration: 0s)
+}
+
 view Page() {
   <div class="page dark" on.keydown={keys.press(event, keys.anywhere)}>
     <header class="masthead">
@@ -25,6 +34,7 @@ view Page() {
     </header>
     if game.is_opening { <p class="muted">"Fetching your marks…"</p> } else { <Game/> }
     <dialog.ConfirmDialog/>
+    <toasts.ToastList/>
     <tooltips.Tooltips/>
   </div>
 }

@@ -53,6 +53,10 @@ live progress = storage.slot("minotaur", Progress {}, area: :unsent)
 // The page's first version saved here. A puzzle is read from it until it's next played.
 live old_progress = storage.slot("minotaur", Progress {})
 
+// The first version's save is never replaced, so its damage is news only until there's a newer one.
+pub live is_save_unreadable = not @is_opening
+  and (@progress.is_unreadable or (@old_progress.is_unreadable and @progress.found is none))
+
 live work = work_on(@wing)
 
 pub live puzzle = Puzzle(@day, @wing)
