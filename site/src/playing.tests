@@ -73,13 +73,13 @@ pub fn rooms_with(tab: BrowserTab, class: Str) -> Text {
 pub fn flagged(tab: BrowserTab) -> Text { rooms_with(tab, "flag") }
 
 // Lists the porch's edges that are drawn with a class, each by its two rooms, as in "A1-B1".
-pub fn drawn(tab: BrowserTab, class: Str) -> Text {
+pub fn drawn(tab: BrowserTab, class: Str, inside: Str = "main") -> Text {
   floor = Grid { size: 3 }
   var names = List<Text>()
   for edge in floor.inner_edges() {
     other = floor.across(edge) else continue
     places = "[d='{along(edge)}'], [transform='{on_edge(edge)}'], [transform='{on_edge(other)}']"
-    if tab.count(css("main .{class}:is({places})")) > 0 {
+    if tab.count(css("{inside} .{class}:is({places})")) > 0 {
       names.push("{edge.room.name()}-{other.room.name()}")
     }
   }
