@@ -1,5 +1,9 @@
 import test_tabs { BrowserTab, css, open_tab }
+import time { Date }
+import ../logic/puzzle { Puzzle, Wing }
 import ../playing { click_edges, drawn, said }
+import ../rules/grid { Grid }
+import ../rules/plan { Plan }
 
 with test_tabs
 
@@ -21,4 +25,45 @@ test "the example isn't the Porch of May 2, 2027, which those walls still win" {
   tab.visit("/?day=2027-05-02&wing=porch")
   click_edges(tab, answer)
   expect said(tab).starts_with("Just as I built it!")
+}
+
+fn walls_of_porch(day: Date) -> Text {
+  plan = Plan.of(Puzzle(day, :porch).tour.maze)
+  plan.edges_marked(:wall)
+    .filter_map(edge => plan.grid.across(edge).map(it => "{edge.room.name()}-{it.room.name()}"))
+    .join(" ")
+}
+
+fn steps_in(tab: BrowserTab, figure: Str, room: Str) -> List<Int> {
+  tab.texts(css("{figure} [data-room={room}] text")).filter_map(it => it.to_int())
+}
+
+// Reads "So the 7 and 11 in B2 mean a branch of two rooms, which turn out to be B1 and A1."
+fn check_the_words_on_the_gap(tab: BrowserTab) {
+  (_, sentence) = tab.texts(css(".help li")).join("\n").cut_text("So the ")
+  words = (sentence else "").lines()[0].replace(".", "").words().list()
+  expect words[5..16].join(" ") == "mean a branch of two rooms, which turn out to be"
+  (left, back, room) = (words[0].to_int() else 0, words[2].to_int() else 0, words[4])
+
+  page = steps_in(tab, ".help figure:first-child", room)
+  expect any line in 1..page.size { (page[line - 1], page[line]) == (left, back) }
+  expect back - left == 2 * 2
+
+  branch = Grid { size: 3 }.rooms()
+    .map(it => it.name())
+    .filter(name => steps_in(tab, solved_example, name).any(step => left < step < back))
+  expect branch.sorted() == words[16..].filter(it => it != "and").map(it => Text(it)).sorted()
+}
+
+// Each round goes on to the next morning whose Porch is the example that has just been shown.
+test "whatever the example is, it's never the open morning's Porch, and its words are true of it" {
+  set_time_limit(480s)
+  var day = Date { year: 2027, month: 1, day: 8 }
+  for wing in Wing.all {
+    tab = open_help("/?day={day}&wing={wing.name}")
+    shown = drawn(tab, "wall", inside: solved_example)
+    expect (day, shown) != (day, walls_of_porch(day))
+    check_the_words_on_the_gap(tab)
+    while walls_of_porch(day) != shown { day = day.plus_days(1) else panic("it's never a Porch") }
+  }
 }
