@@ -33,6 +33,7 @@ been tried only in Chromium.
   Suppose, K is Keep, X is Drop and O is Opposite. The letter keys need a Latin layout.
 - You win with all the walls or all the openings marked in ink, and no false mark. There are 15
   exhibits, and none repeats, so a dead end may be bare.
+- How to play has a solved example. On a morning whose Porch has its walls, every wing shows another.
 
 The date is your device’s, and earlier mornings stay open. Once you change the wing or the morning,
 the address names that puzzle. An address may open a future morning, though the arrows stop at today.
@@ -221,12 +222,13 @@ These stop with a panic if they fail. That they never do is only tested.
   the marks, every visit is shown and every gap is measured.
 - Two mazes with the same gate and pages get the same pencil from the same marks.
 - A warning uses nothing of the book but the number of lines on each page.
+- How to play’s example never has the walls of the open morning’s Porch, and its words are true of it.
 - A saved plan and its chalk read back the same.
 - **No move made while the page is opening loses what was saved.** test/crash.py kills Chromium, and
   plays before the saves are back. The page knows that they are because Stet answers a call about a
   file only afterward. Stet doesn’t promise that order, so run the script after upgrading it.
 - All that the page draws and does: marking, showing a win, the thread, the pencil, the flags, undo,
-  saving, two tabs at once, the keyboard, the change of day and the replay. That includes that chalk
+  saving, the notice of a damaged save, two tabs at once, the keyboard, the change of day and the replay. That includes that chalk
   never wins, that a supposition has no hints, that a press begun in chalk inks nothing, and which
   hints return and are counted.
 
@@ -235,7 +237,7 @@ These stop with a panic if they fail. That they never do is only tested.
 | In site/src | What it has |
 |-|-|
 | rules/ | The maze, the tour, the book, the player’s ink and chalk, the thread, the pencil and the warnings, with the proofs |
-| logic/ | The solver’s tactics, the puzzle setter, the hints, and the words for hints and warnings |
+| logic/ | The solver’s tactics, the puzzle setter, the hints, the words for hints and warnings, and How to play’s example |
 | state/ | The open puzzle, saving, the keys and the replay’s clock |
 | board/, panels/, finale/ | The views, each with its styles |
 

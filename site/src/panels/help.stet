@@ -1,16 +1,16 @@
 // The rules, with a worked example that's drawn by the board's own views.
 import icons { Icon }
-import time { Date }
 import widgets/dialog
 import widgets/shortcuts
 import ../board/geometry
 import ../board/leaves { Leaves }
 import ../board/masonry { Floor, Gate, Walls }
 import ../board/workings { Workings }
-import ../logic/puzzle { Puzzle }
+import ../logic/example { example_for }
 import ../rules/book { Book }
 import ../rules/plan { Plan }
 import ../rules/thread { Thread }
+import ../state/game
 import ../state/keys
 
 pub view Help() {
@@ -35,7 +35,8 @@ pub view Help() {
 }
 
 view Rules() {
-  live example = Puzzle(Date { year: 2000, month: 1, day: 1 }, :porch)
+  live chosen = example_for(game.day)
+  live example = @chosen.puzzle()
 
   <p>
     "The maze has no loops and no sealed rooms. A visitor comes in by the gate and keeps her left hand "
@@ -58,7 +59,7 @@ view Rules() {
     <li>
       <b>"Halve the gap. "</b>
       "Between one visit and the next she explored a side branch, at two steps a room. "
-      "So the 7 and 11 in B2 mean a branch of two rooms, which turn out to be B1 and A1."
+      "So the {@chosen.gap} mean a branch of two rooms, which turn out to be {@chosen.branch}."
     </li>
     <li>
       <b>"Left comes first. "</b>
