@@ -37,6 +37,7 @@ class Browser:
         os.close(its_input)
         os.close(its_output)
         self.unread, self.calls, self.session = b"", 0, {}
+        self.input_time = None  # If it's set, input is dated then, as if it had been queued since.
 
     def __enter__(self):
         tab = self.call("Target.createTarget", url="about:blank")
@@ -95,13 +96,16 @@ class Browser:
     def wait_for(self, selector):
         self.wait_until(f"document.querySelector({json.dumps(selector)}) != null")
 
+    def send_input(self, method, **event):
+        self.call(f"Input.{method}", timestamp=self.input_time or time.time(), **event)
+
     def press(self, key):
         for kind in ("keyDown", "keyUp"):
-            self.call("Input.dispatchKeyEvent", type=kind, key=key, code=f"Key{key.upper()}")
+            self.send_input("dispatchKeyEvent", type=kind, key=key, code=f"Key{key.upper()}")
 
     def mouse(self, kind, point, button="left"):
         x, y = point
-        self.call("Input.dispatchMouseEvent", type=kind, x=x, y=y, button=button, clickCount=1)
+        self.send_input("dispatchMouseEvent", type=kind, x=x, y=y, button=button, clickCount=1)
 
     def click(self, point, button="left"):
         self.mouse("mousePressed", point, button)

@@ -144,15 +144,18 @@ def check_the_five_walls(title, wing, move, is_blind=False):
 
 def make_every_move(browser):
     """Ends with the mouse held down on a wall that the crash took."""
-    for key in string.ascii_lowercase:
-        browser.press(key)
     for place in places.values():
         browser.click(place)
         browser.click(place, "right")
 
     # The second round answers any question that the first has raised.
     for buttons in ("main button:not([role=tab])", "dialog button:last-child"):
-        browser.evaluate(f"document.querySelectorAll('{buttons}').forEach(it => it.click())")
+        boxes = f"[...document.querySelectorAll('{buttons}')].map(it => it.getBoundingClientRect())"
+        for place in browser.evaluate(boxes + ".map(it => [it.x + 9, it.y + 9]).reverse()"):
+            browser.click(place)
+
+    for key in reversed(string.ascii_lowercase):
+        browser.press(key)
     browser.mouse("mousePressed", places["B1-B2"])
 
 
@@ -173,11 +176,16 @@ def check_that_nothing_is_lost(wing):
         browser.visit(address(wing))
         browser.wait_for("h1")
         assert saved_puzzles(browser) != saved, "the crash took nothing"
+        while_blank = time.time()
         make_every_move(browser)
         browser.evaluate("wake_disk()")
         browser.wait_for("#board, #replay")
         time.sleep(0.5)
         browser.mouse("mouseReleased", places["B1-B2"])
+
+        # A page that's busy setting its puzzle hears of a move only after it has drawn the board.
+        browser.input_time = while_blank
+        make_every_move(browser)
         found = saved_puzzles(browser)
         for name, work in saved.items():
             if name not in found or not includes(found[name], work):
