@@ -43,9 +43,9 @@ its supposition.
 
 ### Saving
 
-- After a crash, the last saves come back as the page opens. The game appears only once they have, so
-  a click or a key before then does nothing. It appears on a first visit too, and when storage is
-  denied. If the browser’s IndexedDB never answers, that takes 40 seconds.
+- After a crash, the last saves come back as the page opens. The game appears only once they have, and
+  a move made before it appears is ignored, even if a busy page hears of it later. It appears on a
+  first visit too, and when storage is denied. If IndexedDB never answers, that takes 40 seconds.
 - A crash can still lose a move made in its last instant, before Stet’s copy in IndexedDB reached the
   disk. If the browser refuses that copy, or can’t read it at the next opening, a crash can lose the
   last minute of moves.
@@ -228,9 +228,9 @@ These stop with a panic if they fail. That they never do is only tested.
   plays before the saves are back. The page knows that they are because Stet answers a call about a
   file only afterward. Stet doesn’t promise that order, so run the script after upgrading it.
 - All that the page draws and does: marking, showing a win, the thread, the pencil, the flags, undo,
-  saving, the notice of a damaged save, two tabs at once, the keyboard, the change of day and the replay. That includes that chalk
-  never wins, that a supposition has no hints, that a press begun in chalk inks nothing, and which
-  hints return and are counted.
+  saving, the notice of a damaged save, two tabs at once, the keyboard, the change of day and the
+  replay. That includes that chalk never wins, that a supposition has no hints, that a press begun in
+  chalk inks nothing, and which hints return and are counted.
 
 ## The code
 
@@ -250,7 +250,7 @@ code for the earlier ones. Only the pins of the later mornings may then change. 
 none of the pinned mornings would still get past it. package.stet allows only the random draws that
 Stet keeps the same between releases.
 
-The page uses Stet’s look, icons, tabs, dialog, toasts, tooltips, shortcuts and extra/undo. It leaves out
-extra/zoomable, because a drag on the board draws and mustn’t pan, though the browser’s own pinch
+The page uses Stet’s look, icons, tabs, dialog, toasts, tooltips, shortcuts and extra/undo. It leaves
+out extra/zoomable, because a drag on the board draws and mustn’t pan, though the browser’s own pinch
 isn’t blocked. It leaves out extra/data_table, since the steps and the remarks are lists in a fixed
 order. The minotaur’s hints and warnings aren’t toasts, since they have to stay while you think.

@@ -1,3 +1,4 @@
+import browser
 import widgets/dialog
 import widgets/tabs
 import widgets/toasts
@@ -42,7 +43,7 @@ view Page() {
 view Game() {
   live puzzle_name = "{game.day} {game.wing.name}"
 
-  <main>
+  <main on.mount={ignore_earlier_input()}>
     <Wings/>
     <tabs.Panel id="wings" class="game">
       <div class="play-area">
@@ -60,4 +61,17 @@ view Game() {
       </div>
     </tabs.Panel>
   </main>
+}
+
+// Setting the puzzle keeps the page busy, so a move made while it was blank can arrive only now. It
+// mustn't change marks that the player hadn't seen.
+fn ignore_earlier_input() {
+  drawn_at = window.performance.now()
+  window.on_keydown(event => stop_if_before(event, drawn_at), capture: true)
+  window.on_pointerdown(event => stop_if_before(event, drawn_at), capture: true)
+  window.on_click(event => stop_if_before(event, drawn_at), capture: true)
+}
+
+fn stop_if_before(event: Event, time: F64) {
+  if event.time_stamp < time { event.stop_propagation() }
 }
