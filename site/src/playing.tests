@@ -1,7 +1,10 @@
 // What the page tests share.
 import test_tabs { BrowserTab, css, open_tab }
+import time { Date }
 import ./board/geometry { along, center, on_edge }
+import ./logic/puzzle { Puzzle, Wing }
 import ./rules/grid { Grid }
+import ./rules/plan { Plan }
 import ./rules/samples
 
 // This is the porch of January 8, 2027, with every step of its tour. Only A2, B2, C2 and B3 have
@@ -39,7 +42,7 @@ pub fn click_room(tab: BrowserTab, name: Str) {
 }
 
 // Points at an edge that's named by its two rooms, as in "A1-B1".
-fn point_at_edge(tab: BrowserTab, name: Str) {
+pub fn point_at_edge(tab: BrowserTab, name: Str) {
   (a, b) = (center(samples.room(name[..2])), center(samples.room(name[3..])))
   tab.point_at(css("#board"), (a.x + b.x) / 2.0, (a.y + b.y) / 2.0)
 }
@@ -108,6 +111,19 @@ pub fn enabled_chalk_buttons(tab: BrowserTab) -> Text {
 
 pub fn press_keys(tab: BrowserTab, keys: Str) {
   for key in keys.words() { tab.press(key) }
+}
+
+// Names a puzzle's true walls, in the order that `drawn` uses.
+pub fn walls_of(day: Date, wing: Wing) -> Text {
+  plan = Plan.of(Puzzle(day, wing).tour.maze)
+  plan.edges_marked(:wall)
+    .filter_map(edge => plan.grid.across(edge).map(it => "{edge.room.name()}-{it.room.name()}"))
+    .join(" ")
+}
+
+pub fn open_and_solve(tab: BrowserTab, day: Date, wing: Wing) {
+  tab.visit("/?day={day}&wing={wing.name}")
+  click_edges(tab, walls_of(day, wing))
 }
 
 pub fn solve_porch(tab: BrowserTab) {

@@ -1,5 +1,5 @@
 import test_tabs { css, open_tab }
-import ../playing { click_at, drag_through, drawn, porch }
+import ../playing { click_at, drag_through, drawn, point_at_edge, porch }
 
 with test_tabs
 
@@ -28,6 +28,21 @@ test "a right click opens an edge at once, and another clears it" {
   expect (drawn(tab, "wall"), drawn(tab, "opening")) == ("", "B2-C2")
   tab.right_click(css("#board"))
   expect tab.count(css(".blank")) == 12
+}
+
+test "the mouse highlights an inner edge, except while its button is down" {
+  tab = open_tab(porch)
+  point_at_edge(tab, "A1-B1")
+  expect drawn(tab, "hovered") == "A1-B1"
+  tab.pointer_down()
+  expect tab.count(css(".hovered")) == 0
+  tab.pointer_up()
+  expect drawn(tab, "hovered") == "A1-B1"
+
+  // These are the middle of B2, and A1's west and north walls.
+  (x, y) = each((150.0, 150.0), (2.0, 50.0), (50.0, 2.0))
+  tab.point_at(css("#board"), x, y)
+  expect tab.count(css(".hovered")) == 0
 }
 
 test "the outer wall and the gate can't be marked" {

@@ -1,5 +1,6 @@
-import test_tabs { BrowserTab, css, open_tab, wait }
-import ../playing { choose_wing, drag_through, drawn, porch, solve_porch }
+import test_tabs { BrowserTab, css, open_blank_tab, open_tab, wait }
+import time { Date }
+import ../playing { choose_wing, drag_through, drawn, open_and_solve, porch, solve_porch }
 
 with test_tabs
 
@@ -83,4 +84,19 @@ test "each dead end has its own exhibit, and she remarks on it when she gets the
   expect tab.texts(css(".remarks small"))
     == ["Step 14, C3", "Step 10, C1", "Step 8, A1", "Step 4, A3"]
   expect Set.of(tab.texts(css(".remarks b"))).size == 4
+}
+
+test "with more dead ends than exhibits, none repeats, and the last dead end is bare" {
+  set_time_limit(120s)
+  tab = open_blank_tab()
+  open_and_solve(tab, Date { year: 2027, month: 2, day: 23 }, :labyrinth)
+  tab.type("Step", "94")
+  expect position(tab) == "Step 94, G7"
+
+  tab.type("Step", "97")
+  expect tab.is_visible("15 of 15 exhibits") and Set.of(tab.texts(css(".remarks b"))).size == 15
+  expect tab.texts(css(".remarks small"))[0] == "Step 92, G5"
+  expect tab.texts(css(".penciled[data-room=G7] text")) == ["94"]
+  expect tab.count(css(".display")) == 15
+  expect tab.count(css(".display[transform='translate(650 650)']")) == 0
 }

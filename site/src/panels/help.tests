@@ -1,9 +1,8 @@
 import test_tabs { BrowserTab, css, open_tab }
 import time { Date }
-import ../logic/puzzle { Puzzle, Wing }
-import ../playing { click_edges, drawn, said }
+import ../logic/puzzle { Wing }
+import ../playing { click_edges, drawn, said, walls_of }
 import ../rules/grid { Grid }
-import ../rules/plan { Plan }
 
 with test_tabs
 
@@ -25,13 +24,6 @@ test "the example isn't the Porch of May 2, 2027, which those walls still win" {
   tab.visit("/?day=2027-05-02&wing=porch")
   click_edges(tab, answer)
   expect said(tab).starts_with("Just as I built it!")
-}
-
-fn walls_of_porch(day: Date) -> Text {
-  plan = Plan.of(Puzzle(day, :porch).tour.maze)
-  plan.edges_marked(:wall)
-    .filter_map(edge => plan.grid.across(edge).map(it => "{edge.room.name()}-{it.room.name()}"))
-    .join(" ")
 }
 
 fn steps_in(tab: BrowserTab, figure: Str, room: Str) -> List<Int> {
@@ -62,8 +54,8 @@ test "whatever the example is, it's never the open morning's Porch, and its word
   for wing in Wing.all {
     tab = open_help("/?day={day}&wing={wing.name}")
     shown = drawn(tab, "wall", inside: solved_example)
-    expect (day, shown) != (day, walls_of_porch(day))
+    expect (day, shown) != (day, walls_of(day, :porch))
     check_the_words_on_the_gap(tab)
-    while walls_of_porch(day) != shown { day = day.plus_days(1) else panic("it's never a Porch") }
+    while walls_of(day, :porch) != shown { day = day.plus_days(1) else panic("it's never a Porch") }
   }
 }

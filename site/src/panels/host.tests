@@ -1,7 +1,9 @@
-import test_tabs { css, open_tab }
+import test_tabs { css, open_blank_tab, open_tab }
+import time { Date }
+import ../logic/puzzle { Wing }
 import ../playing {
-  choose_wing, click_at, click_edges, drag_through, drawn, marks, porch, press_keys, said,
-  solve_porch,
+  choose_wing, click_at, click_edges, drag_through, drawn, marks, open_and_solve, porch, press_keys,
+  said, solve_porch,
 }
 
 with test_tabs
@@ -170,4 +172,35 @@ test "asking again for the last hint is free after a reload, or a look at anothe
   expect tab.count(css(".proposal")) > 0
   solve_porch(tab)
   expect said(tab).contains("You mapped the Porch with {count}.")
+}
+
+const january_8 = Date { year: 2027, month: 1, day: 8 }
+
+test "he leads on to the next wing that's unsolved, and from the last one round to the first" {
+  set_time_limit(120s)
+  (solved, offer) = each(("labyrinth", "On to the Porch"), ("courtyard porch", "On to the Gallery"))
+  tab = open_blank_tab()
+  for name in solved.words() {
+    open_and_solve(tab, january_8, Wing.from_name(name) else panic("it's a wing"))
+  }
+
+  expect tab.texts(css(".host button")) == [offer] and said(tab).ends_with("needed a princess.")
+}
+
+test "once every wing is solved, he offers none, and says farewell" {
+  set_time_limit(240s)
+  tab = open_blank_tab()
+  for wing in reverse Wing.all { open_and_solve(tab, january_8, wing) }
+  expect tab.count(css(".host button")) == 0
+  expect said(tab).ends_with("That’s every wing. I shall build more by morning.")
+}
+
+test "he names a premise from the west, whichever side it was marked from" {
+  (by_key, by_drag) = (open_tab(porch), open_tab(porch, browser: "other"))
+  press_keys(by_key, "c a a")
+  expect said(by_key).contains("Your premise is an opening between A2 and B2.")
+
+  by_drag.click("Suppose")
+  drag_through(by_drag, [(250.0, 150.0), (50.0, 150.0)])
+  expect said(by_drag).contains("Your premise is an opening between B2 and C2.")
 }

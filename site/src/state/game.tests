@@ -1,5 +1,5 @@
 import test_tabs { css, open_tab }
-import ../playing { choose_wing, click_at, drawn, porch, solve_porch }
+import ../playing { choose_wing, click_at, drawn, marks, porch, said, solve_porch }
 
 with test_tabs
 
@@ -36,6 +36,19 @@ test "a wing loses its tick when the win is undone, and a full but wrong plan ge
   expect tab.count(css("small.solved")) == 0
   click_at(tab, 200.0, 50.0)
   expect tab.count(css(".wall")) == 4 and tab.count(css("small.solved, #replay")) == 0
+}
+
+test "starting over takes back a win, and Undo restores it" {
+  tab = open_tab(porch)
+  solve_porch(tab)
+  for label in ["Start over", "Rub them out"] { tab.click(label) }
+  expect marks(tab) == "" and tab.count(css("small.solved")) == 0
+  expect said(tab).starts_with("Welcome. I rebuilt at dawn.")
+
+  tab.click("Undo")
+  expect tab.texts(css("[role=tab] small"))[0] == "✓ solved"
+  expect said(tab).contains("You mapped the Porch without a single hint.")
+  expect tab.texts(css(".position")) == ["Step 1, B3"]
 }
 
 test "two tabs add to one plan, and neither can undo the other's work" {

@@ -88,3 +88,18 @@ test "the notice stays while nothing can be saved in the damaged save's place" {
   tab.press("a")
   expect not is_told(tab) and tab.stored(:unsent, "minotaur.unread") == "moo"
 }
+
+test "OK dismisses the notice until the next reload, and leaves the damaged save where it is" {
+  tab = open_tab(porch)
+  tab.store(:unsent, "minotaur", "moo")
+  tab.reload()
+  expect is_told(tab)
+  tab.click("OK")
+  expect not is_told(tab)
+  choose_wing(tab, "Gallery")
+  expect not is_told(tab)
+
+  tab.reload()
+  expect is_told(tab) and tab.stored(:unsent, "minotaur") == "moo"
+  expect tab.stored(:unsent, "minotaur.unread") is none
+}
