@@ -14,10 +14,11 @@ import ./panels/reading { Reading }
 import ./panels/tools { Tools }
 import ./state/game
 import ./state/keys
+import ./state/saves
 
 // A toast with a button goes when its task is stopped, which a plain one doesn't.
 task tell_of_an_unreadable_save {
-  run while game.is_save_unreadable
+  run while saves.are_unreadable
 
   notice = "I couldn’t read your saved marks, so you’re starting afresh."
   _ = await toasts.show_with_button(notice, "OK", kind: :warning, duration: 0s)
@@ -33,7 +34,7 @@ view Page() {
       <Mornings/>
       <Help/>
     </header>
-    if game.is_opening { <p class="muted">"Fetching your marks…"</p> } else { <Game/> }
+    if saves.are_back { <Game/> } else { <p class="muted">"Fetching your marks…"</p> }
     <dialog.ConfirmDialog/>
     <toasts.ToastList/>
     <tooltips.Tooltips/>

@@ -1,8 +1,6 @@
 // The puzzle that's open, and the player's marks on it.
-import json { Json }
 import locale
 import router
-import storage
 import time { Date }
 import extra/undo
 import ../logic/hint { Hint, hint_for }
@@ -14,30 +12,9 @@ import ../rules/pencil { Visits }
 import ../rules/plan { Mark, Plan }
 import ../rules/thread { Thread }
 import ../rules/warnings { warnings_for }
-
-// This is what's saved of one puzzle. The puzzle itself is set again from its date and its wing.
-// The marks are the ink, and the chalk is none unless there's a supposition.
-data Work {
-  marks: Text = "",
-  chalk: Text? = none,
-  // This tells a tab that its supposition is over, even if another has begun.
-  suppositions_ended: u32 = 0,
-  hints: u32 = 0,
-  // These were the marks when the last hint was counted.
-  hinted_marks: Text? = none,
-  is_solved: Bool = false,
-}
-
-Work is Json
-
-data Progress { puzzles: Map<Text, Work> = Map() }
-Progress is Json
+import ./saves
 
 data Asked { advice: Hint, plan: Plan }
-
-// A save made before a crash's losses are put back would replace them. So nothing can be played
-// yet.
-pub var is_opening = true
 
 pub var today = local_today()
 pub var day = Date.parse(router.query("day") else "") else local_today()
@@ -47,22 +24,12 @@ var asked: List<Asked> = []
 var history = undo.History<Draft>.new()
 var last_kept: Draft? = none
 
-// This is the one area that outlasts a killed browser.
-live progress = storage.slot("minotaur", Progress {}, area: :unsent)
-
-// The page's first version saved here. A puzzle is read from it until it's next played.
-live old_progress = storage.slot("minotaur", Progress {})
-
-// The first version's save is never replaced, so its damage is news only until there's a newer one.
-pub live is_save_unreadable = not @is_opening
-  and (@progress.is_unreadable or (@old_progress.is_unreadable and @progress.found is none))
-
-live work = work_on(@wing)
+live work = saves.work_on(@day, @wing)
 
 pub live puzzle = Puzzle(@day, @wing)
 pub live book = @puzzle.book
 pub live blank_plan = Plan(@book.grid(), @book.gate())
-pub live draft = Draft.read(@blank_plan.with_symbols(@work.marks), @work.chalk)
+pub live draft = @work.draft(@blank_plan)
 pub live plan = @draft.plan()
 pub live thread = Thread(@book, @plan)
 pub live warnings = warnings_for(@book, @plan)
@@ -71,7 +38,7 @@ pub live is_solved = @draft.ink.solves(@puzzle.tour.maze)
 // This goes up by one whenever a supposition begins or ends, in any tab.
 pub live phase = 2 * Int(@work.suppositions_ended) + if @draft.is_supposing { 1 } else { 0 }
 
-pub live solved_wings = Wing.all.filter(it => work_on(it).is_solved)
+pub live solved_wings = Wing.all.filter(it => saves.work_on(@day, it).is_solved)
 
 // Undo mustn't erase what another tab has done since, so it needs the draft as this tab left it.
 live is_as_left = @last_kept == @draft
@@ -99,14 +66,6 @@ pub live chosen =
 pub live visits = Visits(@book, @plan, @thread, @chosen)
 
 fn local_today() -> Date { locale.local_date(Clock.now()) else time.date(Clock.now()) }
-
-// Stet puts back what a crash took before it answers any call about a file, even one that isn't
-// there. Its guide doesn't promise that order, so test/crash.py checks it.
-task wait_for_the_saves {
-  _ = await Storage.get_file("minotaur")
-  @progress.read_again()
-  @is_opening = false
-}
 
 // Midnight offers a new maze, but doesn't take away the one that's open.
 task watch_the_date {
@@ -139,7 +98,7 @@ pub fn cycle(edge: Edge) { mark(edge, @plan.mark(edge).next()) }
 
 pub fn suppose() {
   // Another tab may have begun one, or solved the puzzle.
-  @progress.read_again()
+  saves.catch_up()
 
   if not @is_solved { change_draft(@draft.supposing()) }
 }
@@ -162,7 +121,7 @@ pub fn start_over() {
 fn is_still_supposing() -> Bool {
   if not @draft.is_supposing { return false }
   ended = @work.suppositions_ended
-  @progress.read_again()
+  saves.catch_up()
   @draft.is_supposing and @work.suppositions_ended == ended
 }
 
@@ -194,15 +153,14 @@ pub fn use_hint() {
 
 fn ask_for_hint() {
   // A hint for marks that are out of date would be counted, and then lapse unseen.
-  @progress.read_again()
+  saves.catch_up()
 
   if @is_solved or @draft.is_supposing or @hint is not none { return }
   advice = hint_for(@puzzle, @plan) else panic("an unsolved plan always has a hint")
   if advice is :next(step) { choose(step.reason.room()) }
   @asked.push(Asked { advice, plan: @plan })
-  (name, so_far, marks) = (saved_name(@wing), @work, @plan.symbols())
-  save(it => {
-    edit saved = it.puzzles.get_or_insert(name, so_far)
+  marks = @plan.symbols()
+  saves.change(@day, @wing, saved => {
     if saved.hinted_marks != marks { saved.hints += 1 }
     saved.hinted_marks = marks
   })
@@ -210,13 +168,12 @@ fn ask_for_hint() {
 
 // This tab may have missed another's save, so only its change is made to the marks that are saved.
 fn keep(changed: Draft) {
-  (name, so_far) = (saved_name(@wing), @work)
+  ended = @work.suppositions_ended
   (blank, before, maze) = (@blank_plan, @draft, @puzzle.tour.maze)
-  save(it => {
-    edit saved = it.puzzles.get_or_insert(name, so_far)
-    if before.is_supposing and saved.suppositions_ended != so_far.suppositions_ended { return }
+  saves.change(@day, @wing, saved => {
+    if before.is_supposing and saved.suppositions_ended != ended { return }
 
-    latest = Draft.read(blank.with_symbols(saved.marks), saved.chalk).with_change(before, changed)
+    latest = saved.draft(blank).with_change(before, changed)
     (saved.marks, saved.is_solved) = (latest.ink.symbols(), latest.ink.solves(maze))
 
     // Ink from a tab that missed the supposition may win, and a solved puzzle has none.
@@ -227,16 +184,3 @@ fn keep(changed: Draft) {
 
   @last_kept = changed
 }
-
-fn save(change: pure fn(edit Progress)) {
-  if @is_opening { panic("nothing can be played until the saves are back") }
-
-  @progress.change(change)
-}
-
-fn work_on(which: Wing) -> Work {
-  name = saved_name(which)
-  @progress.value.puzzles.get(name) else @old_progress.value.puzzles.get(name) else Work {}
-}
-
-fn saved_name(which: Wing) -> Text { "{@day} {which.name}" }

@@ -1,5 +1,7 @@
+import json
 import test_tabs { css, open_tab }
 import ../playing { choose_wing, click_at, drawn, marks, porch, said, solve_porch }
+import ./save_format { Progress, Work }
 
 with test_tabs
 

@@ -3,6 +3,7 @@ import widgets/shortcuts { Command }
 import ../rules/draft { Ending }
 import ../rules/grid { Side }
 import ./game
+import ./saves
 
 pub type Order = move(Side) | cycle(Side) | hint | suppose | end(Ending) | undo | redo
 
@@ -32,7 +33,7 @@ pub const anywhere: List<Command<Order>> = [
 var listener = shortcuts.Listener()
 
 pub fn press(event: KeyEvent, commands: [Command<Order>]) {
-  if game.is_opening { return }
+  if not saves.are_back { return }
   order = @listener.press(event, commands) else return
   match order {
     :move(side) => if game.plan.grid.across(game.chosen.edge(side)) is some(next) {
