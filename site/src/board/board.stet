@@ -1,6 +1,7 @@
 // The board that the player marks.
 import ../rules/grid { Edge, Room, Side }
 import ../rules/pencil { Entry, Visits }
+import ../state/asking
 import ../state/game
 import ../state/keys
 import ./chalk { Chalk }
@@ -86,8 +87,8 @@ pub view Board() {
     <Walls plan={@draft.ink}/>
     <Chalk strokes={@draft.chalk}/>
     <Workings known={game.thread} book={game.book} plan={game.plan}/>
-    if game.explanation is some(about) { <Spotlight floor={game.plan.grid} rooms={about.rooms}/> }
-    if game.hint is some(advice) { <Proposals findings={advice.findings()}/> }
+    if asking.explanation is some(about) { <Spotlight floor={game.plan.grid} rooms={about.rooms}/> }
+    if asking.hint is some(advice) { <Proposals findings={advice.findings()}/> }
     if @press is none and @hovered is some(:edge(edge)) {
       <path class="hovered" d={geometry.along(edge)}/>
     }

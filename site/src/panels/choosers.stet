@@ -3,17 +3,18 @@ import icons { Icon }
 import locale
 import widgets/tabs
 import ../logic/puzzle { Wing }
+import ../state/calendar
 import ../state/game
 
 pub view Mornings() {
   live earlier = game.day.plus_days(-1)
-  live later = if game.day < game.today { game.day.plus_days(1) } else { none }
+  live later = if game.day < calendar.today { game.day.plus_days(1) } else { none }
 
   <nav class="mornings" aria-label="Mornings">
     <button
       class="small"
-      disabled={game.day == game.today}
-      on.click={game.open(game.today, game.wing)}
+      disabled={game.day == calendar.today}
+      on.click={game.open(calendar.today, game.wing)}
     >
       "Today"
     </button>

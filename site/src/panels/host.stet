@@ -1,11 +1,12 @@
 // The minotaur, who welcomes the player and gives the hints and the warnings.
 import icons { Icon }
 import ../logic/wording { Explanation }
+import ../state/asking
 import ../state/game
 
 pub view Host() {
   live warning = game.warnings.first().map(it => wording.explain_warning(it, game.book))
-  live speech = game.explanation else @warning else small_talk()
+  live speech = asking.explanation else @warning else small_talk()
 
   <section class="host" aria-label="The minotaur">
     <img src="/minotaur.svg" alt="" width="88" height="88"/>
@@ -15,8 +16,8 @@ pub view Host() {
     </div>
     <div class="row">
       if not game.is_solved {
-        <button class="primary" disabled={game.draft.is_supposing} on.click={game.use_hint()}>
-          if game.hint is some(advice) {
+        <button class="primary" disabled={game.draft.is_supposing} on.click={asking.use_hint()}>
+          if asking.hint is some(advice) {
             {wording.call_to_action(advice)}
           } else {
             <Icon name={icons.lightbulb}/>
@@ -89,10 +90,10 @@ fn about_the_chalk() -> Explanation {
 }
 
 fn congratulations() -> Explanation {
-  help = if game.hints_used == 0 {
+  help = if asking.hints_used == 0 {
     "without a single hint"
   } else {
-    "with {game.hints_used.with_noun("hint", "hints")}"
+    "with {asking.hints_used.with_noun("hint", "hints")}"
   }
 
   farewell = if game.next_wing is none {

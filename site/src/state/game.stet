@@ -1,30 +1,25 @@
 // The puzzle that's open, and the player's marks on it.
-import locale
 import router
 import time { Date }
 import extra/undo
-import ../logic/hint { Hint, hint_for }
 import ../logic/puzzle { Puzzle, Wing }
-import ../logic/wording
 import ../rules/draft { Draft, Ending }
 import ../rules/grid { Edge, Room }
 import ../rules/pencil { Visits }
 import ../rules/plan { Mark, Plan }
 import ../rules/thread { Thread }
 import ../rules/warnings { warnings_for }
+import ./asking
+import ./calendar
 import ./saves
 
-data Asked { advice: Hint, plan: Plan }
-
-pub var today = local_today()
-pub var day = Date.parse(router.query("day") else "") else local_today()
+pub var day = Date.parse(router.query("day") else "") else calendar.today
 pub var wing = Wing.from_name(router.query("wing") else "") else Wing.courtyard
 var last_chosen: Room? = none
-var asked: List<Asked> = []
 var history = undo.History<Draft>.new()
 var last_kept: Draft? = none
 
-live work = saves.work_on(@day, @wing)
+pub live work = saves.work_on(@day, @wing)
 
 pub live puzzle = Puzzle(@day, @wing)
 pub live book = @puzzle.book
@@ -49,38 +44,18 @@ pub live next_wing = Wing.all
   .filter(it => not @solved_wings.has(it))
   .min_by(it => (Int(it) - Int(@wing)).floor_mod(Wing.all.size))
 
-// Of the hints asked for since this puzzle was opened, this is the newest that fits the marks.
-pub live hint = if not @is_solved and not @draft.is_supposing {
-  @asked.filter_map(it => it.advice.remaining(it.plan, @plan)).last()
-} else {
-  none
-}
-
-pub live explanation = @hint.map(advice => wording.explain(advice, @book))
-pub live hints_used = Int(@work.hints)
-
 // Until the player chooses a room, the busiest page shows how to read a gap.
 pub live chosen =
   @last_chosen else @book.grid().rooms().sorted_by(room => -@book.page(room).size)[0]
 
 pub live visits = Visits(@book, @plan, @thread, @chosen)
 
-fn local_today() -> Date { locale.local_date(Clock.now()) else time.date(Clock.now()) }
-
-// Midnight offers a new maze, but doesn't take away the one that's open.
-task watch_the_date {
-  loop {
-    await sleep(1m)
-    @today = local_today()
-  }
-}
-
 // The address names the puzzle, so that it can be sent to a friend.
 pub fn open(new_day: Date, new_wing: Wing) {
   if (new_day, new_wing) == (@day, @wing) { return }
   (@day, @wing) = (new_day, new_wing)
   @history.clear()
-  @asked.clear()
+  asking.forget()
   @last_chosen = none
   router.replace("?day={new_day}&wing={new_wing.name}")
 }
@@ -141,29 +116,6 @@ pub fn undo_change() {
 pub fn redo_change() {
   var later = copy @draft
   if @can_redo and @history.redo(edit later) { keep(later) }
-}
-
-// Asks for a hint, or follows the one that's showing.
-pub fn use_hint() {
-  advice = @hint else return ask_for_hint()
-  var marked = copy @draft
-  for finding in advice.findings() { marked.set(finding.edge, finding.mark) }
-  change_draft(marked)
-}
-
-fn ask_for_hint() {
-  // A hint for marks that are out of date would be counted, and then lapse unseen.
-  saves.catch_up()
-
-  if @is_solved or @draft.is_supposing or @hint is not none { return }
-  advice = hint_for(@puzzle, @plan) else panic("an unsolved plan always has a hint")
-  if advice is :next(step) { choose(step.reason.room()) }
-  @asked.push(Asked { advice, plan: @plan })
-  marks = @plan.symbols()
-  saves.change(@day, @wing, saved => {
-    if saved.hinted_marks != marks { saved.hints += 1 }
-    saved.hinted_marks = marks
-  })
 }
 
 // This tab may have missed another's save, so only its change is made to the marks that are saved.

@@ -2,6 +2,7 @@
 import widgets/shortcuts { Command }
 import ../rules/draft { Ending }
 import ../rules/grid { Side }
+import ./asking
 import ./game
 import ./saves
 
@@ -43,7 +44,7 @@ pub fn press(event: KeyEvent, commands: [Command<Order>]) {
     // arrived.
     :cycle(_) | :hint | :end(_) if event.repeat => {}
     :cycle(side) => game.cycle(game.chosen.edge(side))
-    :hint => game.use_hint()
+    :hint => asking.use_hint()
     :suppose => game.suppose()
     :end(ending) => game.end_supposition(ending)
     :undo => game.undo_change()
