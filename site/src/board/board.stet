@@ -3,7 +3,9 @@ import ../rules/grid { Edge, Room, Side }
 import ../rules/pencil { Entry, Visits }
 import ../state/asking
 import ../state/game
+import ../state/history
 import ../state/keys
+import ../state/moves
 import ./chalk { Chalk }
 import ./geometry { Point }
 import ./gesture { Gesture, Spot, spot_at }
@@ -37,7 +39,7 @@ pub view Board() {
       gesture = Gesture(game.plan.grid, point_of(event))
       @press = Press { pointer: event.id, gesture, phase: game.phase }
     } else if event.button == right_button and spot_of(event) is some(:edge(edge)) {
-      game.mark(edge, if game.plan.mark(edge) == :open { :blank } else { :open })
+      moves.mark(edge, if game.plan.mark(edge) == :open { :blank } else { :open })
     }
   }
 
@@ -54,8 +56,8 @@ pub view Board() {
     match held.gesture.tapped(point_of(event)) {
       some(:room(room)) => game.choose(room)
       _ if held.phase != game.phase => {}
-      some(:edge(edge)) => game.cycle(edge)
-      none => game.change_draft(held.gesture.drawn_on(game.draft))
+      some(:edge(edge)) => moves.cycle(edge)
+      none => history.change_draft(held.gesture.drawn_on(game.draft))
     }
   }
 

@@ -4,6 +4,8 @@ import widgets/dialog
 import ../finale/replay { Controls }
 import ../rules/draft { Draft, Ending }
 import ../state/game
+import ../state/history
+import ../state/moves
 
 pub view Tools() {
   <div class="row tools">
@@ -13,8 +15,8 @@ pub view Tools() {
         class="ghost icon"
         aria-label="Undo"
         data-tip="Undo"
-        disabled={not game.can_undo}
-        on.click={game.undo_change()}
+        disabled={not history.can_undo}
+        on.click={history.undo_change()}
       >
         <Icon name={icons.undo_2}/>
       </button>
@@ -22,8 +24,8 @@ pub view Tools() {
         class="ghost icon"
         aria-label="Redo"
         data-tip="Redo"
-        disabled={not game.can_redo}
-        on.click={game.redo_change()}
+        disabled={not history.can_redo}
+        on.click={history.redo_change()}
       >
         <Icon name={icons.redo_2}/>
       </button>
@@ -48,7 +50,7 @@ view ChalkButtons() {
       data-tip="Mark in chalk"
       data-tip-keys="C"
       disabled={game.draft.is_supposing}
-      on.click={game.suppose()}
+      on.click={moves.suppose()}
     >
       "Suppose"
     </button>
@@ -63,7 +65,7 @@ view End(ending: Ending, label: Str, tip: Str, shortcut: Str) {
     data-tip={tip}
     data-tip-keys={shortcut}
     disabled={not game.draft.can_end(ending)}
-    on.click={game.end_supposition(ending)}
+    on.click={moves.end_supposition(ending)}
   >
     {label}
   </button>
@@ -81,6 +83,6 @@ view Tally() {
 
 fn start_over() {
   if await dialog.confirm("Rub out all your marks?", accept: "Rub them out", is_destructive: true) {
-    game.start_over()
+    moves.start_over()
   }
 }

@@ -3,6 +3,7 @@ import ../logic/hint { Hint, hint_for }
 import ../logic/wording
 import ../rules/plan { Plan }
 import ./game
+import ./history
 import ./saves
 
 data Asked { advice: Hint, plan: Plan }
@@ -27,7 +28,7 @@ pub fn use_hint() {
   advice = @hint else return ask_for_hint()
   var marked = copy game.draft
   for finding in advice.findings() { marked.set(finding.edge, finding.mark) }
-  game.change_draft(marked)
+  history.change_draft(marked)
 }
 
 fn ask_for_hint() {

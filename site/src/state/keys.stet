@@ -4,6 +4,8 @@ import ../rules/draft { Ending }
 import ../rules/grid { Side }
 import ./asking
 import ./game
+import ./history
+import ./moves
 import ./saves
 
 pub type Order = move(Side) | cycle(Side) | hint | suppose | end(Ending) | undo | redo
@@ -43,11 +45,11 @@ pub fn press(event: KeyEvent, commands: [Command<Order>]) {
     // A held key would otherwise spin a mark, spend every hint, or act on chalk that's just
     // arrived.
     :cycle(_) | :hint | :end(_) if event.repeat => {}
-    :cycle(side) => game.cycle(game.chosen.edge(side))
+    :cycle(side) => moves.cycle(game.chosen.edge(side))
     :hint => asking.use_hint()
-    :suppose => game.suppose()
-    :end(ending) => game.end_supposition(ending)
-    :undo => game.undo_change()
-    :redo => game.redo_change()
+    :suppose => moves.suppose()
+    :end(ending) => moves.end_supposition(ending)
+    :undo => history.undo_change()
+    :redo => history.redo_change()
   }
 }
