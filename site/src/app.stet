@@ -1,4 +1,3 @@
-import browser
 import widgets/dialog
 import widgets/tabs
 import widgets/toasts
@@ -6,6 +5,7 @@ import widgets/tooltips
 import ./board/board { Board }
 import ./finale/remarks { Remarks }
 import ./finale/replay { Replay }
+import ./opening { OnceOpen, press_once_open }
 import ./panels/choosers { Mornings, Wings }
 import ./panels/help { Help }
 import ./panels/host { Host }
@@ -13,7 +13,6 @@ import ./panels/itinerary { Itinerary }
 import ./panels/reading { Reading }
 import ./panels/tools { Tools }
 import ./state/game
-import ./state/keys
 import ./state/saves
 
 // A toast with a button goes when its task is stopped, which a plain one doesn't.
@@ -25,7 +24,7 @@ task tell_of_an_unreadable_save {
 }
 
 view Page() {
-  <div class="page dark" on.keydown={keys.press(event, keys.anywhere)}>
+  <div class="page dark" on.keydown={press_once_open(event)}>
     <header class="masthead">
       <hgroup>
         <h1>"The Minotaur’s Guest Book"</h1>
@@ -34,7 +33,7 @@ view Page() {
       <Mornings/>
       <Help/>
     </header>
-    if saves.are_back { <Game/> } else { <p class="muted">"Fetching your marks…"</p> }
+    <OnceOpen><Game/></OnceOpen>
     <dialog.ConfirmDialog/>
     <toasts.ToastList/>
     <tooltips.Tooltips/>
@@ -44,35 +43,20 @@ view Page() {
 view Game() {
   live puzzle_name = "{game.day} {game.wing.name}"
 
-  <main on.mount={ignore_earlier_input()}>
-    <Wings/>
-    <tabs.Panel id="wings" class="game">
-      <div class="play-area">
-        if game.is_solved { <Replay key={@puzzle_name}/> } else { <Board key={@puzzle_name}/> }
-        <Tools/>
-      </div>
-      <div class="panels">
-        <Host/>
-        if game.is_solved {
-          <Remarks/>
-        } else {
-          <Reading room={game.chosen} book={game.book} visits={game.visits}/>
-          <Itinerary/>
-        }
-      </div>
-    </tabs.Panel>
-  </main>
-}
-
-// Setting the puzzle keeps the page busy, so a move made while it was blank can arrive only now. It
-// mustn't change marks that the player hadn't seen.
-fn ignore_earlier_input() {
-  drawn_at = window.performance.now()
-  window.on_keydown(event => stop_if_before(event, drawn_at), capture: true)
-  window.on_pointerdown(event => stop_if_before(event, drawn_at), capture: true)
-  window.on_click(event => stop_if_before(event, drawn_at), capture: true)
-}
-
-fn stop_if_before(event: Event, time: F64) {
-  if event.time_stamp < time { event.stop_propagation() }
+  <Wings/>
+  <tabs.Panel id="wings" class="game">
+    <div class="play-area">
+      if game.is_solved { <Replay key={@puzzle_name}/> } else { <Board key={@puzzle_name}/> }
+      <Tools/>
+    </div>
+    <div class="panels">
+      <Host/>
+      if game.is_solved {
+        <Remarks/>
+      } else {
+        <Reading room={game.chosen} book={game.book} visits={game.visits}/>
+        <Itinerary/>
+      }
+    </div>
+  </tabs.Panel>
 }

@@ -6,7 +6,6 @@ import ./asking
 import ./game
 import ./history
 import ./moves
-import ./saves
 
 pub type Order = move(Side) | cycle(Side) | hint | suppose | end(Ending) | undo | redo
 
@@ -36,7 +35,6 @@ pub const anywhere: List<Command<Order>> = [
 var listener = shortcuts.Listener()
 
 pub fn press(event: KeyEvent, commands: [Command<Order>]) {
-  if not saves.are_back { return }
   order = @listener.press(event, commands) else return
   match order {
     :move(side) => if game.plan.grid.across(game.chosen.edge(side)) is some(next) {
