@@ -117,7 +117,7 @@ pub fn press_keys(tab: BrowserTab, keys: Str) {
 pub fn walls_of(day: Date, wing: Wing) -> Text {
   plan = Plan.of(Puzzle(day, wing).tour.maze)
   plan.edges_marked(:wall)
-    .filter_map(edge => plan.grid.across(edge).map(it => "{edge.room.name()}-{it.room.name()}"))
+    .map(edge => "{edge.room.name()}-{plan.grid.room_beyond(edge).name()}")
     .join(" ")
 }
 

@@ -20,8 +20,7 @@ pub fn spot_at(floor: Grid, point: Point) -> Spot? {
 
   nearest = Side.all.max_by(side => dx * F64(side.dx) + dy * F64(side.dy))
   edge = room.edge(nearest else panic("a room has four sides"))
-  other_side = floor.across(edge) else return :room(room)
-  :edge(if edge.side is :east | :south { edge } else { other_side })
+  if floor.as_listed(edge) is some(listed) { :edge(listed) } else { :room(room) }
 }
 
 fn whole_rooms(length: F64) -> Int { (length / room_width).floor().to_int_clamped(-100, 100) }

@@ -23,9 +23,9 @@ pub fn door_counts(seen: Evidence) -> List<Deduction> {
 pub fn strangers(seen: Evidence) -> List<Deduction> {
   var found = List<Deduction>()
   for edge in seen.plan.edges_marked(:blank) {
-    beyond = seen.plan.grid.across(edge) else panic("only inner edges are blank")
-    if are_strangers(seen.book, edge.room, beyond.room) {
-      found.push(Deduction(:strangers(edge.room, beyond.room), [edge], :wall))
+    beyond = seen.plan.grid.room_beyond(edge)
+    if are_strangers(seen.book, edge.room, beyond) {
+      found.push(Deduction(:strangers(edge.room, beyond), [edge], :wall))
     }
   }
 
@@ -43,9 +43,9 @@ fn are_strangers(book: Book, a: Room, b: Room) -> Bool {
 pub fn loops(seen: Evidence) -> List<Deduction> {
   var found = List<Deduction>()
   for edge in seen.plan.edges_marked(:blank) {
-    beyond = seen.plan.grid.across(edge) else panic("only inner edges are blank")
-    if seen.pieces.are_joined(edge.room, beyond.room) {
-      found.push(Deduction(:would_loop(edge.room, beyond.room), [edge], :wall))
+    beyond = seen.plan.grid.room_beyond(edge)
+    if seen.pieces.are_joined(edge.room, beyond) {
+      found.push(Deduction(:would_loop(edge.room, beyond), [edge], :wall))
     }
   }
 

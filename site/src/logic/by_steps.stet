@@ -47,6 +47,5 @@ fn loose_ends(seen: Evidence) -> List<(Int, Direction)> {
 
 fn move_through_blank(seen: Evidence, edge: Edge, step: Int, direction: Direction) -> Move? {
   if seen.plan.mark(edge) != :blank { return none }
-  beyond = seen.plan.grid.across(edge) else panic("only inner edges are blank")
-  Move { step, direction, from: edge.room, to: beyond.room }
+  Move { step, direction, from: edge.room, to: seen.plan.grid.room_beyond(edge) }
 }

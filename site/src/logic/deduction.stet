@@ -72,12 +72,14 @@ pub spec fn Reason.adds_up(self) -> Bool {
 pub type Deduction { pub readonly reason: Reason, pub readonly findings: List<Finding> }
   claim @reason.can_be_followed() and @reason.adds_up()
 
+// This gives the same mark to each of some edges, as most tactics do.
 pub fn Deduction.new(take reason: Reason, edges: [Edge], mark: Mark) -> Deduction {
   proved require reason.can_be_followed() and reason.adds_up()
 
   Deduction { reason, findings: edges.map(edge => Finding { edge, mark }) }
 }
 
+// This takes findings that are already made, which may mix walls and openings.
 pub fn Deduction.of(take reason: Reason, take findings: List<Finding>) -> Deduction {
   proved require reason.can_be_followed() and reason.adds_up()
 

@@ -26,12 +26,12 @@ pub fn explain(advice: Hint, book: Book) -> Explanation {
   match advice {
     :next(step) => explain_reason(step.reason, book)
     :mistake(edge, others) => {
-      beyond = book.grid().across(edge) else panic("only inner edges can be marked")
+      beyond = book.grid().room_beyond(edge)
       more = if others == 0 { "Everything else is right." } else { "I count {others} more." }
       Explanation {
         title: "That isn’t how I built it",
-        text: "Your mark between {edge.room.name()} and {beyond.room.name()} is a mistake. {more}",
-        rooms: [edge.room, beyond.room],
+        text: "Your mark between {edge.room.name()} and {beyond.name()} is a mistake. {more}",
+        rooms: [edge.room, beyond],
       }
     }
   }

@@ -81,10 +81,10 @@ fn about_the_chalk() -> Explanation {
     }
   }
 
-  beyond = game.plan.grid.across(premise.edge) else panic("only inner edges can be marked")
+  beyond = game.plan.grid.room_beyond(premise.edge)
   Explanation {
     title: "Just supposing",
-    text: "Your premise is {premise.mark.noun} between {premise.edge.room.name()} and {beyond.room.name()}. "
+    text: "Your premise is {premise.mark.noun} between {premise.edge.room.name()} and {beyond.name()}. "
       + "If it leads to something that breaks, ink its opposite.",
   }
 }

@@ -82,6 +82,11 @@ pub fn Grid.across(self, edge: Edge) -> Edge? {
   room.edge(edge.side.opposite())
 }
 
+// For an edge that's known to be between two rooms, such as one that can be marked.
+pub fn Grid.room_beyond(self, edge: Edge) -> Room {
+  @across(edge)?.room else panic("the outer wall has no room beyond it")
+}
+
 // Whether the edge is between two of this grid's rooms.
 pub spec fn Grid.is_inner(self, edge: Edge) -> Bool {
   @has(edge.room) and @across(edge) is not none
