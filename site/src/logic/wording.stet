@@ -1,10 +1,13 @@
-// Puts a hint or a warning into words, and says which rooms a hint is about.
+// All of the minotaur's lines, and which rooms a hint is about.
 import ../rules/book { Book, Branch }
-import ../rules/grid { Room }
+import ../rules/draft { Stroke }
+import ../rules/grid { Edge, Grid, Room }
+import ../rules/plan { Plan }
 import ../rules/thread { Obstacle }
 import ../rules/warnings { Warning }
 import ./deduction { Move, Reason }
 import ./hint { Hint }
+import ./puzzle { Wing }
 
 pub data Explanation { title: Text, text: Text, rooms: List<Room> = [] }
 
@@ -26,12 +29,11 @@ pub fn explain(advice: Hint, book: Book) -> Explanation {
   match advice {
     :next(step) => explain_reason(step.reason, book)
     :mistake(edge, others) => {
-      beyond = book.grid().room_beyond(edge)
       more = if others == 0 { "Everything else is right." } else { "I count {others} more." }
       Explanation {
         title: "That isn’t how I built it",
-        text: "Your mark between {edge.room.name()} and {beyond.name()} is a mistake. {more}",
-        rooms: [edge.room, beyond],
+        text: "Your mark {between(edge, book.grid())} is a mistake. {more}",
+        rooms: [edge.room, book.grid().room_beyond(edge)],
       }
     }
   }
@@ -72,6 +74,78 @@ pub fn explain_warning(warning: Warning, book: Book) -> Explanation {
         + "A room has one opening for each visit.",
     }
   }
+}
+
+pub fn congratulate(wing: Wing, hints: Int, is_last: Bool) -> Explanation {
+  help = if hints == 0 {
+    "without a single hint"
+  } else {
+    "with {hints.with_noun("hint", "hints")}"
+  }
+
+  farewell = if is_last { " That’s every wing. I shall build more by morning." } else { "" }
+
+  Explanation {
+    title: "Just as I built it!",
+    text: "You mapped the {wing.title} {help}. Theseus needed a princess.{farewell}",
+  }
+}
+
+pub fn explain_snag() -> Explanation {
+  Explanation {
+    title: "The thread has snagged",
+    text: "Your marks would send her past the red cross at a step when the book says otherwise. "
+      + "One of them must be wrong.",
+  }
+}
+
+// He gives no verdict on chalk, so this says the same whether it's true or false.
+pub fn about_the_chalk(oldest: Stroke?, plan: Plan) -> Explanation {
+  premise = oldest else return Explanation {
+    title: "Suppose away",
+    text: "Your marks are chalk for now, and your ink is safe. The first is your premise. "
+      + "Follow it, and see whether something breaks.",
+  }
+
+  if plan.is_full() {
+    return Explanation {
+      title: "Will you keep them?",
+      text: "That’s enough marks to finish, but I don’t judge chalk. Keep them, and I’ll have a look.",
+    }
+  }
+
+  Explanation {
+    title: "Just supposing",
+    text: "Your premise is {premise.mark.noun} {between(premise.edge, plan.grid)}. "
+      + "If it leads to something that breaks, ink its opposite.",
+  }
+}
+
+pub fn about_the_ink(plan: Plan, blank: Plan) -> Explanation {
+  if plan.is_full() {
+    return Explanation {
+      title: "A fine try, but not my maze",
+      text: "That’s enough marks to finish, so at least one is wrong. Walk her tour again, or ask me.",
+    }
+  }
+
+  if plan == blank {
+    return Explanation {
+      title: "Welcome. I rebuilt at dawn.",
+      text: "My guest walked every room, left hand on the wall. Each page lists the steps at which she "
+        + "passed it. Click between two rooms for a wall, and again for an opening.",
+    }
+  }
+
+  Explanation {
+    title: "Take your time",
+    text: "The red thread follows her hand as far as your marks allow. To mark faster, drag through "
+      + "rooms to open a path, or from corner to corner to build a wall.",
+  }
+}
+
+fn between(edge: Edge, floor: Grid) -> Text {
+  "between {edge.room.name()} and {floor.room_beyond(edge).name()}"
 }
 
 fn explain_reason(reason: Reason, book: Book) -> Explanation {
