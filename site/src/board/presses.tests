@@ -1,6 +1,7 @@
 // What a click or a drag marks when something else happens before it's let go.
 import test_tabs { BrowserTab, css, open_tab }
 import ../playing { marks, porch, press_keys }
+import ../storing { put_missed_save, put_save, saved_text }
 
 with test_tabs
 
@@ -63,11 +64,11 @@ test "a press still marks if no supposition begins or ends during it" {
 test "a drag in a tab that missed the end of its supposition inks nothing" {
   tab = open_tab(porch)
   press_keys(tab, "c x")
-  ended = tab.stored(:unsent, "minotaur")
-  tab.store(:unsent, "minotaur", none)
+  ended = saved_text(tab)
+  put_save(tab, none)
   tab.press("c")
   begin_press(tab, is_drag: true)
-  tab.store(:unsent, "minotaur", ended, is_heard: false)
+  put_missed_save(tab, ended)
 
   // Asking for a hint makes it catch up.
   press_keys(tab, each("", "h"))

@@ -5,6 +5,7 @@ import ../playing {
   choose_wing, click_at, click_edges, drag_through, drawn, marks, open_and_solve, porch, press_keys,
   said, solve_porch,
 }
+import ../storing { saved_work }
 
 with test_tabs
 
@@ -149,11 +150,11 @@ test "Undo and Redo bring back each of two lapsed hints, uncounted" {
   press_keys(tab, "h h h ctrl+z")
   expect tab.count(css(".wall, .opening")) == 0
   expect tab.is_visible("Mark 2 openings") and said(tab).contains("A1")
-  expect (tab.stored(:unsent, "minotaur") else "").contains(`"hints":2,`)
+  expect saved_work(tab, puzzle: "2027-01-08 gallery")?.hints == 2
 
   tab.press("ctrl+shift+z")
   expect tab.is_visible("Mark 3 openings") and said(tab).contains("B5")
-  expect (tab.stored(:unsent, "minotaur") else "").contains(`"hints":2,`)
+  expect saved_work(tab, puzzle: "2027-01-08 gallery")?.hints == 2
 }
 
 test "asking again for the last hint is free after a reload, or a look at another wing" {

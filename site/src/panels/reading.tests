@@ -3,6 +3,8 @@ import ../playing {
   choose_wing, click_at, click_edges, click_room, drag_through, page_in, porch, right_click_edges,
   rooms_with,
 }
+import ../state/save_format { Work }
+import ../storing { put_save, save_of, saved_text }
 
 with test_tabs
 
@@ -153,7 +155,7 @@ test "pencil comes and goes with chalk, isn't saved, and counts as no hint" {
   expect tab.texts(css("#spoken"))[0].starts_with("F4: 51, a blot;")
   tab.click("Undo")
   expect read(tab) == penciled
-  expect tab.stored(:unsent, "minotaur")
+  expect saved_text(tab)
     == `{"puzzles":{"2027-01-08 palace":{"marks":"`
       + ".".repeat(60)
       + `","chalk":"o43","suppositions_ended":1,"hints":0,"is_solved":false}}}`
@@ -172,7 +174,7 @@ test "a settled blot fits a small phone" {
 fn open_at_a_crossing() -> BrowserTab {
   marks = "..o##o...oo.o.#.#oo.###.o.#o#o.oo#oo.#o#o#o.#o#.##o.#o#ooooo#.ooo..oo##.#o.#o#....o."
   tab = open_tab("/?day=2027-01-04&wing=labyrinth")
-  tab.store(:unsent, "minotaur", `{"puzzles":{"2027-01-04 labyrinth":{"marks":"` + marks + `"}}}`)
+  put_save(tab, save_of(Work { marks }, puzzle: "2027-01-04 labyrinth"))
   tab.click("Step 40, in C2")
   tab
 }

@@ -1,22 +1,16 @@
 // Which hint shows, and which are counted, whatever the player has done in between.
-import json { Json }
 import random
 import test_tabs { BrowserTab, css, open_tab }
 import ../playing { choose_wing, porch, press_keys, said }
+import ../storing { put_missed_save, put_save, save_of, saved_puzzles, saved_work }
+import ./save_format { Work }
 
 with test_tabs
 
-data SavedPuzzle { marks: Text = "", hints: Int = 0 }
-SavedPuzzle is Json
-
-data Saved { puzzles: Map<Text, SavedPuzzle> = Map() }
-Saved is Json
-
 // A blank plan has no marks, whether or not it has been played.
 fn marks_and_count(tab: BrowserTab, wing: Str) -> (Text, Int) {
-  saved = json.decode<Saved>(tab.stored(:unsent, "minotaur") else `{}`)
-  work = saved.puzzles.get("2027-01-08 {wing}") else SavedPuzzle {}
-  (if work.marks.replace(".", "").is_empty() { "" } else { work.marks }, work.hints)
+  work = saved_work(tab, puzzle: "2027-01-08 {wing}") else Work {}
+  (if work.marks.replace(".", "").is_empty() { "" } else { work.marks }, Int(work.hints))
 }
 
 data Seen { marks: Text, words: Text }
@@ -76,22 +70,22 @@ test "each puzzle has its own last counted hint" {
     }
   }
 
-  expect (tab.stored(:unsent, "minotaur") else "").split_text(`"hints":1,`).list().size == 3
+  expect saved_puzzles(tab).map((name, work) => (name, work.hints))
+    == [("2027-01-08 porch", 1), ("2027-01-07 porch", 1)]
 }
 
 test "a hint that returns with a save that the tab missed isn't counted again" {
   tab = open_tab(porch)
   press_keys(tab, "h h h h")
-  saved = tab.stored(:unsent, "minotaur") else ""
-  (marks, _) = marks_and_count(tab, "porch")
-  tab.store(:unsent, "minotaur", saved.replace(marks, "............"), is_heard: false)
+  work = saved_work(tab) else panic("nothing was saved")
+  put_missed_save(tab, save_of(Work { ..work, marks: "............" }))
   tab.press("h")
   expect tab.is_visible("Mark 4 openings") and marks_and_count(tab, "porch") == ("", 2)
 }
 
 test "a count from an earlier release stays, and the next hint adds to it" {
   tab = open_tab(porch)
-  tab.store(:unsent, "minotaur", `{"puzzles":{"2027-01-08 porch":{"marks":"","hints":3}}}`)
+  put_save(tab, `{"puzzles":{"2027-01-08 porch":{"marks":"","hints":3}}}`)
   tab.reload()
   expect marks_and_count(tab, "porch") == ("", 3)
   tab.press("h")

@@ -1,7 +1,7 @@
-import json
 import test_tabs { css, open_tab }
 import ../playing { choose_wing, click_at, drawn, marks, porch, said, solve_porch }
-import ./save_format { Progress, Work }
+import ../storing { put_missed_save, put_save, save_of, saved_text, saved_work }
+import ./save_format { Work }
 
 with test_tabs
 
@@ -89,15 +89,9 @@ test "another tab ends Undo and Redo just when it changes this puzzle's marks" {
   expect drawn(tab, "wall") == if is_changed { walls } else { "" }
 }
 
-fn saved_porch(marks: Str, hints: u32, hinted_marks: Text? = none) -> Text {
-  var saved = Progress {}
-  saved.puzzles["2027-01-08 porch"] = Work { marks, hints, hinted_marks }
-  json.encode(saved)
-}
-
 test "a hint in a tab that missed another's save doesn't wipe its marks" {
   tab = open_tab(porch)
-  tab.store(:unsent, "minotaur", saved_porch(".#..#.......", 3), is_heard: false)
+  put_missed_save(tab, save_of(Work { marks: ".#..#.......", hints: 3 }))
   tab.press("h")
   tab.reload()
   expect drawn(tab, "wall") == "A1-A2 C1-C2"
@@ -117,8 +111,8 @@ test "whatever is done in a tab that missed a save changes only what the player 
   // This tab knows of one wall, and the other has added two more.
   tab = open_tab(porch)
   for key in ["w", "a", "ctrl+z"] { tab.press(key) }
-  expect tab.stored(:unsent, "minotaur") == saved_porch("...#........", 0)
-  tab.store(:unsent, "minotaur", saved_porch(".#.##.......", 3), is_heard: false)
+  expect saved_text(tab) == save_of(Work { marks: "...#........" })
+  put_missed_save(tab, save_of(Work { marks: ".#.##.......", hints: 3 }))
 
   if command == "Start over" {
     for label in ["Start over", "Rub them out"] { tab.click(label) }
@@ -127,26 +121,26 @@ test "whatever is done in a tab that missed a save changes only what the player 
   }
 
   hinted_marks: Text? = if hints == 4 { ".#.##......." } else { none }
-  expect tab.stored(:unsent, "minotaur") == saved_porch(marks, u32(hints), hinted_marks)
+  expect saved_text(tab) == save_of(Work { marks, hints: u32(hints), hinted_marks })
 }
 
 // This is the one area that Stet puts back after a crash, which test/crash.py tries for real.
 test "marks and hints are saved where they outlast a killed browser" {
   tab = open_tab(porch)
   for key in ["w", "h"] { tab.press(key) }
-  expect tab.stored(:unsent, "minotaur") == saved_porch("...#........", 1, "...#........")
+  expect saved_text(tab)
+    == save_of(Work { marks: "...#........", hints: 1, hinted_marks: "...#........" })
 }
 
 test "play carries on from what the first version saved, even after another puzzle is played" {
   (key, marks, hints) = each(("w", ".#.##.......", 3), ("h", ".#..#.......", 4))
   tab = open_tab("/?day=2027-01-08&wing=courtyard")
-  tab.store(:local, "minotaur", saved_porch(".#..#.......", 3))
+  put_save(tab, save_of(Work { marks: ".#..#.......", hints: 3 }), area: :local)
   tab.press("h")
   tab.visit(porch)
   tab.press(key)
-  saved = json.decode<Progress>(tab.stored(:unsent, "minotaur") else "")
   hinted_marks: Text? = if key == "h" { marks } else { none }
-  expect saved.puzzles["2027-01-08 porch"] == Work { marks, hints: u32(hints), hinted_marks }
+  expect saved_work(tab) == Work { marks, hints: u32(hints), hinted_marks }
 
   // The old marks don't come back once they're rubbed out.
   for label in ["Start over", "Rub them out"] { tab.click(label) }
@@ -156,8 +150,8 @@ test "play carries on from what the first version saved, even after another puzz
 
 test "the game goes on when what's saved is garbled, or nothing can be saved" {
   tab = open_tab(porch)
-  tab.store(:local, "minotaur", "moo")
-  tab.store(:unsent, "minotaur", "moo")
+  put_save(tab, "moo", area: :local)
+  put_save(tab, "moo")
   tab.reload()
   tab.set_storage_full(true)
   click_at(tab, 50.0, 100.0)
@@ -174,7 +168,8 @@ test "marks that can't be saved outlast a hint and an Undo, and are saved once t
 
   tab.set_storage_full(false)
   tab.press("s")
-  expect tab.stored(:unsent, "minotaur") == saved_porch("...#.#..#...", 1, "...#.#.#....")
+  expect saved_text(tab)
+    == save_of(Work { marks: "...#.#..#...", hints: 1, hinted_marks: "...#.#.#...." })
 }
 
 // These were recorded from the page as it was first published, as logic/published.tests explains.
@@ -202,10 +197,10 @@ test "an address and marks from the first morning still open and solve the same 
   expect tab.texts(css(".leaf text")).join(" ") == published_numbers(which)
 
   saved = `{"puzzles":{"2027-01-08 WING":{"marks":"MARKS","hints":2,"is_solved":true}}}`
-  tab.store(
-    :local,
-    "minotaur",
+  put_save(
+    tab,
     saved.replace("WING", which.name).replace("MARKS", published_marks(which)),
+    area: :local,
   )
   tab.reload()
   expect tab.has_text(css(".speech"), "You mapped the {which.title} with 2 hints.")

@@ -3,6 +3,7 @@ import test_tabs { BrowserTab, open_tab }
 import ../playing {
   click_edges, enabled_chalk_buttons, marks, porch, press_keys, right_click_edges, said,
 }
+import ../storing { put_missed_save, saved_text, saved_work }
 
 with test_tabs
 
@@ -10,8 +11,8 @@ with test_tabs
 fn deaf_tabs() -> (BrowserTab, BrowserTab) { (open_tab(porch), open_tab(porch, browser: "other")) }
 
 fn save_unheard(from: BrowserTab, to: BrowserTab) {
-  saved = from.stored(:unsent, "minotaur") else panic("nothing was saved")
-  to.store(:unsent, "minotaur", saved, is_heard: false)
+  saved = saved_text(from) else panic("nothing was saved")
+  put_missed_save(to, saved)
 }
 
 // The second tab shows what the first's `seen` keys did, and misses what its `missed` keys do.
@@ -66,7 +67,7 @@ test "a tab that missed the supposition joins it, gets no hint, and doesn't wipe
   tab = tab_that_missed("w", "c d")
   run(tab, command)
   expect marks(tab) == "{ink}chalk-wall B2-C2; premise B2-C2"
-  expect (tab.stored(:unsent, "minotaur") else "").contains(`"hints":0`)
+  expect saved_work(tab)?.hints == 0
 }
 
 test "ink that wins from a tab that missed the supposition ends it" {
@@ -78,7 +79,7 @@ test "ink that wins from a tab that missed the supposition ends it" {
   save_unheard(first, second)
   click_edges(second, "B3-C3")
   expect said(second).starts_with("Just as I built it!")
-  expect not (second.stored(:unsent, "minotaur") else "").contains(`"chalk":"`)
+  expect saved_work(second) is some(work) and work.chalk is none
 }
 
 test "chalk from a tab that missed the end never becomes ink, even by way of a new supposition" {

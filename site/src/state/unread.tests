@@ -1,6 +1,7 @@
 // What the player is told of a save that can't be read.
 import test_tabs { BrowserTab, TabStorageArea, css, open_tab, wait }
 import ../playing { choose_wing, click_edges, marks, porch, solve_porch }
+import ../storing { put_save, saved_text, set_aside_text }
 
 with test_tabs
 
@@ -16,8 +17,8 @@ test "a save that's cut short gets a notice, until the next save sets it aside" 
   tab = open_tab(porch)
   expect not is_told(tab)
   solve_porch(tab)
-  cut = (tab.stored(:unsent, "minotaur") else "").first_bytes(40)
-  tab.store(:unsent, "minotaur", cut)
+  cut = (saved_text(tab) else "").first_bytes(40)
+  put_save(tab, cut)
   tab.resize(340, 700)
   tab.reload()
   wait(1m)
@@ -27,7 +28,7 @@ test "a save that's cut short gets a notice, until the next save sets it aside" 
   place = tab.bounding_box(css("#board"))
   click_edges(tab, "A1-B1")
   expect not is_told(tab) and tab.bounding_box(css("#board")) == place
-  expect tab.stored(:unsent, "minotaur.unread") == cut
+  expect set_aside_text(tab) == cut
   tab.reload()
   expect marks(tab) == "wall A1-B1" and not is_told(tab)
 }
@@ -48,22 +49,22 @@ test "any save that can't be read gets the notice, and any new save ends it" {
   // The page's first version saved in :local.
   area: TabStorageArea = each(:unsent, :local)
   tab = open_tab(porch)
-  tab.store(area, "minotaur", damaged)
+  put_save(tab, damaged, area: area)
   tab.reload()
   choose_wing(tab, "Courtyard")
   tab.press("x")
-  expect is_told(tab) and tab.stored(area, "minotaur") == damaged
+  expect is_told(tab) and saved_text(tab, area: area) == damaged
 
   tab.press(each("w", "h", "c"))
   expect not is_told(tab)
   tab.reload()
   expect not is_told(tab)
-  expect tab.stored(area, if area == :local { "minotaur" } else { "minotaur.unread" }) == damaged
+  expect damaged == if area == :local { saved_text(tab, area: area) } else { set_aside_text(tab) }
 }
 
 test "a save that can be read gets no notice, whichever release wrote it" {
   tab = open_tab(porch)
-  tab.store(each(:unsent, :local), "minotaur", readable)
+  put_save(tab, readable, area: each(:unsent, :local))
   tab.reload()
   expect marks(tab) == "wall A1-B1" and not is_told(tab)
 }
@@ -71,7 +72,7 @@ test "a save that can be read gets no notice, whichever release wrote it" {
 test "each open tab is told of the damage, until one of them saves" {
   (first, second) = (open_tab(porch), open_tab(porch))
   first.press("w")
-  first.store(:unsent, "minotaur", "moo")
+  put_save(first, "moo")
   expect is_told(first) and is_told(second)
   second.press("w")
   expect not is_told(first) and not is_told(second)
@@ -79,19 +80,19 @@ test "each open tab is told of the damage, until one of them saves" {
 
 test "the notice stays while nothing can be saved in the damaged save's place" {
   tab = open_tab(porch)
-  tab.store(:unsent, "minotaur", "moo")
+  put_save(tab, "moo")
   tab.reload()
   tab.set_storage_full(true)
   tab.press("w")
   expect marks(tab) == "wall B1-B2" and is_told(tab)
   tab.set_storage_full(false)
   tab.press("a")
-  expect not is_told(tab) and tab.stored(:unsent, "minotaur.unread") == "moo"
+  expect not is_told(tab) and set_aside_text(tab) == "moo"
 }
 
 test "OK dismisses the notice until the next reload, and leaves the damaged save where it is" {
   tab = open_tab(porch)
-  tab.store(:unsent, "minotaur", "moo")
+  put_save(tab, "moo")
   tab.reload()
   expect is_told(tab)
   tab.click("OK")
@@ -100,6 +101,6 @@ test "OK dismisses the notice until the next reload, and leaves the damaged save
   expect not is_told(tab)
 
   tab.reload()
-  expect is_told(tab) and tab.stored(:unsent, "minotaur") == "moo"
-  expect tab.stored(:unsent, "minotaur.unread") is none
+  expect is_told(tab) and saved_text(tab) == "moo"
+  expect set_aside_text(tab) is none
 }
