@@ -1,5 +1,7 @@
 import test_tabs { css, open_blank_tab, open_tab, wait }
-import ./playing { click_edges, flagged, page_in, porch, right_click_edges, solve_porch }
+import ./playing {
+  choose_wing, click_edges, flagged, gallery, page_in, porch, right_click_edges, solve_porch,
+}
 
 with test_tabs
 
@@ -20,14 +22,14 @@ test "each page is drawn in its own room, with its own steps" {
 }
 
 test "a blot hides its number" {
-  tab = open_tab("/?day=2027-01-08&wing=gallery")
+  tab = open_tab(gallery)
   expect page_in(tab, "C4") == "28 42" and tab.count(css(".leaf[data-room=C4] .blot")) == 1
 }
 
 test "choosing a wing and a morning changes the address, which reopens them" {
   tab = open_tab("/")
   expect tab.is_disabled("Next morning")
-  tab.click(css(".wing-name", text: "Palace"))
+  choose_wing(tab, "Palace")
   tab.click("Previous morning")
   expect tab.address() == "/?day=2027-02-28&wing=palace"
 

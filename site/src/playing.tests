@@ -20,11 +20,15 @@ import ./rules/samples
 //   +-------+           +-------+
 pub const porch = "/?day=2027-01-08&wing=porch"
 
+pub const courtyard = "/?day=2027-01-08&wing=courtyard"
+pub const gallery = "/?day=2027-01-08&wing=gallery"
+
 pub fn page_in(tab: BrowserTab, room: Str) -> Text {
   tab.texts(css(".leaf[data-room={room}] text")).join(" ")
 }
 
-// The points are in the board's own units, in which a room is 100 wide.
+// The points are in the board's own units, in which a room is 100 wide. They're for corners and for
+// places off center, since a room or an edge can be named.
 pub fn drag_through(tab: BrowserTab, points: [(F64, F64)]) {
   for i, (x, y) in points {
     tab.point_at(css("#board"), x, y)
@@ -36,10 +40,18 @@ pub fn drag_through(tab: BrowserTab, points: [(F64, F64)]) {
 
 pub fn click_at(tab: BrowserTab, x: F64, y: F64) { drag_through(tab, [(x, y)]) }
 
-pub fn click_room(tab: BrowserTab, name: Str) {
+pub fn point_at_room(tab: BrowserTab, name: Str) {
   middle = center(samples.room(name))
-  click_at(tab, middle.x, middle.y)
+  tab.point_at(css("#board"), middle.x, middle.y)
 }
+
+// Drags from the middle of one room to the next, as in "A1 C1 C2".
+pub fn drag_rooms(tab: BrowserTab, names: Str) {
+  middles = names.words().list().map(name => center(samples.room(name)))
+  drag_through(tab, middles.map(it => (it.x, it.y)))
+}
+
+pub fn click_room(tab: BrowserTab, name: Str) { drag_rooms(tab, name) }
 
 // Points at an edge that's named by its two rooms, as in "A1-B1".
 pub fn point_at_edge(tab: BrowserTab, name: Str) {
@@ -113,6 +125,22 @@ pub fn press_keys(tab: BrowserTab, keys: Str) {
   for key in keys.words() { tab.press(key) }
 }
 
+pub fn hold_key(tab: BrowserTab, key: Str) {
+  tab.key_down(key)
+  tab.key_repeat(key)
+  tab.key_up(key)
+}
+
+pub fn click_start_over(tab: BrowserTab) {
+  tab.click("Start over")
+  tab.click("Rub them out")
+}
+
+// A command is some keys, or "Start over", which has no key.
+pub fn run_command(tab: BrowserTab, command: Str) {
+  if command == "Start over" { click_start_over(tab) } else { press_keys(tab, command) }
+}
+
 // Names a puzzle's true walls, in the order that `drawn` uses.
 pub fn walls_of(day: Date, wing: Wing) -> Text {
   plan = Plan.of(Puzzle(day, wing).tour.maze)
@@ -126,10 +154,6 @@ pub fn open_and_solve(tab: BrowserTab, day: Date, wing: Wing) {
   click_edges(tab, walls_of(day, wing))
 }
 
-pub fn solve_porch(tab: BrowserTab) {
-  for (x, y) in [(50.0, 100.0), (250.0, 100.0), (100.0, 250.0), (200.0, 250.0)] {
-    click_at(tab, x, y)
-  }
-}
+pub fn solve_porch(tab: BrowserTab) { click_edges(tab, "A1-A2 C1-C2 A3-B3 B3-C3") }
 
 pub fn choose_wing(tab: BrowserTab, title: Str) { tab.click(css(".wing-name", text: title)) }

@@ -1,5 +1,8 @@
 import test_tabs { css, open_tab }
-import ../playing { click_at, drag_through, drawn, point_at_edge, porch }
+import ../playing {
+  click_at, click_edges, click_start_over, drag_rooms, drag_through, drawn, point_at_edge, porch,
+  right_click_edges,
+}
 
 with test_tabs
 
@@ -11,7 +14,7 @@ test "clicking an edge makes it a wall, an opening and then blank, from either s
   click_at(tab, 50.0, 110.0)
   expect (drawn(tab, "wall"), drawn(tab, "opening")) == ("", "A1-A2")
   expect tab.texts(css(".tally span")) == ["0 of 4 walls", "1 of 8 openings"]
-  click_at(tab, 50.0, 100.0)
+  click_edges(tab, "A1-A2")
   expect tab.count(css(".blank")) == 12
 }
 
@@ -23,10 +26,9 @@ test "a click on an edge's line marks it, though the pointer slips across the li
 
 test "a right click opens an edge at once, and another clears it" {
   tab = open_tab(porch)
-  tab.point_at(css("#board"), 200.0, 150.0)
-  tab.right_click(css("#board"))
+  right_click_edges(tab, "B2-C2")
   expect (drawn(tab, "wall"), drawn(tab, "opening")) == ("", "B2-C2")
-  tab.right_click(css("#board"))
+  right_click_edges(tab, "B2-C2")
   expect tab.count(css(".blank")) == 12
 }
 
@@ -55,8 +57,8 @@ test "the outer wall and the gate can't be marked" {
 
 test "dragging through rooms opens a path, spares a wall, and is one step to undo" {
   tab = open_tab(porch)
-  click_at(tab, 200.0, 50.0)
-  drag_through(tab, [(250.0, 150.0), (250.0, 50.0), (50.0, 50.0)])
+  click_edges(tab, "B1-C1")
+  drag_rooms(tab, "C2 C1 A1")
   expect (drawn(tab, "wall"), drawn(tab, "opening")) == ("B1-C1", "A1-B1 C1-C2")
   tab.click("Undo")
   expect (drawn(tab, "wall"), drawn(tab, "opening")) == ("B1-C1", "")
@@ -72,7 +74,7 @@ test "dragging from a corner builds walls, even from the outer wall" {
 
 test "a diagonal jump marks nothing, and nor does a press that slides off its edge" {
   tab = open_tab(porch)
-  drag_through(tab, [(50.0, 50.0), (150.0, 150.0)])
+  drag_rooms(tab, "A1 B2")
   drag_through(tab, [(100.0, 50.0), (150.0, 50.0)])
   expect tab.count(css(".blank")) == 12
 }
@@ -93,12 +95,11 @@ test "a finger can drag, and a second finger calls the drag off" {
 
 test "starting over asks first, and can be undone" {
   tab = open_tab(porch)
-  click_at(tab, 50.0, 100.0)
+  click_edges(tab, "A1-A2")
   tab.click("Start over")
   tab.press("escape")
   expect drawn(tab, "wall") == "A1-A2"
-  tab.click("Start over")
-  tab.click("Rub them out")
+  click_start_over(tab)
   expect drawn(tab, "wall") == ""
   tab.click("Undo")
   expect drawn(tab, "wall") == "A1-A2"

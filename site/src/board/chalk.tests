@@ -1,7 +1,8 @@
 import test_tabs { css, open_tab }
 import ../playing {
-  choose_wing, click_edges, drag_through, enabled_chalk_buttons, flagged, marks, porch, press_keys,
-  right_click_edges, said, solve_porch,
+  choose_wing, click_edges, click_start_over, drag_rooms, drag_through, enabled_chalk_buttons,
+  flagged, marks, point_at_edge, point_at_room, porch, press_keys, right_click_edges, run_command,
+  said, solve_porch,
 }
 
 with test_tabs
@@ -48,7 +49,9 @@ test "no click, drag or key changes ink during a supposition" {
   tab = open_tab(porch)
   press_keys(tab, "w a a c w a")
   right_click_edges(tab, "B1-B2 A2-B2")
-  drag_through(tab, [(150.0, 50.0), (150.0, 150.0), (50.0, 150.0)])
+  drag_rooms(tab, "B1 B2 A2")
+
+  // This goes from corner to corner, along B2's west and north sides.
   drag_through(tab, [(100.0, 200.0), (100.0, 100.0), (200.0, 100.0)])
   expect marks(tab) == "wall B1-B2; open A2-B2" and enabled_chalk_buttons(tab) == "Drop"
 }
@@ -81,12 +84,7 @@ test "beginning and each way of ending are one step of Undo and Redo" {
   press_keys(tab, "w c ctrl+z")
   expect enabled_chalk_buttons(tab) == "Suppose" and marks(tab) == "wall B1-B2"
   press_keys(tab, "ctrl+shift+z d a d")
-  if command == "Start over" {
-    for label in ["Start over", "Rub them out"] { tab.click(label) }
-  } else {
-    tab.press(command)
-  }
-
+  run_command(tab, command)
   expect marks(tab) == left and enabled_chalk_buttons(tab) == "Suppose"
   tab.press("ctrl+z")
   expect marks(tab) == "wall B1-B2; chalk-wall A2-B2; chalk-open B2-C2; premise B2-C2"
@@ -102,7 +100,8 @@ test "Undo gives back a cleared premise its age" {
 
 test "Start over ends a supposition that has no marks" {
   tab = open_tab(porch)
-  for label in ["Suppose", "Start over", "Rub them out"] { tab.click(label) }
+  tab.click("Suppose")
+  click_start_over(tab)
   expect enabled_chalk_buttons(tab) == "Suppose" and tab.is_disabled("Start over")
 }
 
@@ -120,7 +119,7 @@ test "the thread, the tints, the steps and the tally read chalk as they do ink" 
   (inked, chalked) = (open_tab(porch), open_tab(porch, browser: "other"))
   chalked.press("c")
   for tab in [inked, chalked] {
-    drag_through(tab, [(150.0, 150.0), (50.0, 150.0), (50.0, 250.0)])
+    drag_rooms(tab, "B2 A2 A3")
     expect tab.is_visible("Step 4, in A3") and tab.count(css(".tint[data-room=A3]")) == 1
     expect tab.texts(css(".tally span")) == ["0 of 4 walls", "2 of 8 openings"]
   }
@@ -133,12 +132,12 @@ test "the thread, the tints, the steps and the tally read chalk as they do ink" 
 test "a drag that's begun in chalk marks nothing if the supposition ends before it's let go" {
   set_time_limit(120s)
   (key, left) = each(("x", ""), ("k", "wall A1-B1"), ("o", "open A1-B1"))
-  (tab, board) = (open_tab(porch), css("#board"))
+  tab = open_tab(porch)
   tab.click("Suppose")
   click_edges(tab, "A1-B1")
-  tab.point_at(board, 50.0, 150.0)
+  point_at_room(tab, "A2")
   tab.pointer_down()
-  tab.point_at(board, 250.0, 150.0)
+  point_at_room(tab, "C2")
   expect marks(tab) == "chalk-wall A1-B1; chalk-open A2-B2 B2-C2; premise A1-B1"
   tab.press(key)
   tab.pointer_up()
@@ -148,7 +147,7 @@ test "a drag that's begun in chalk marks nothing if the supposition ends before 
 test "a click that's held across Drop inks no wall" {
   tab = open_tab(porch)
   tab.click("Suppose")
-  tab.point_at(css("#board"), 100.0, 50.0)
+  point_at_edge(tab, "A1-B1")
   tab.pointer_down()
   tab.press("x")
   tab.pointer_up()

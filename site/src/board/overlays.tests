@@ -1,5 +1,7 @@
 import test_tabs { css, open_tab }
-import ../playing { click_edges, drawn, flagged, porch, right_click_edges, said, solve_porch }
+import ../playing {
+  click_edges, drawn, flagged, gallery, porch, press_keys, right_click_edges, said, solve_porch,
+}
 
 with test_tabs
 
@@ -46,7 +48,7 @@ test "the gate counts as an opening, and a warning comes before a snag" {
 }
 
 test "a blot counts as a line" {
-  tab = open_tab("/?day=2027-01-08&wing=gallery")
+  tab = open_tab(gallery)
   right_click_edges(tab, "C3-C4 B4-C4 C4-D4")
   expect flagged(tab) == ""
   right_click_edges(tab, "C4-C5")
@@ -55,8 +57,7 @@ test "a blot counts as a line" {
 
 test "a hint comes before a warning, whose flag stays until its cause goes" {
   tab = open_tab(porch)
-  tab.press("w")
-  tab.press("h")
+  press_keys(tab, "w h")
   expect said(tab).starts_with("That isn’t how I built it") and flagged(tab) == "B2"
   tab.press("h")
   expect drawn(tab, "wall") == "" and flagged(tab) == ""

@@ -1,20 +1,19 @@
 // What a click or a drag marks when something else happens before it's let go.
-import test_tabs { BrowserTab, css, open_tab }
-import ../playing { marks, porch, press_keys }
+import test_tabs { BrowserTab, open_tab }
+import ../playing { marks, point_at_edge, point_at_room, porch, press_keys }
 import ../storing { put_missed_save, put_save, saved_text }
 
 with test_tabs
 
 // A click is on A1-B1, and a drag has gone from A3 to B3.
 fn begin_press(tab: BrowserTab, is_drag: Bool) {
-  (x, y) = if is_drag { (50.0, 250.0) } else { (100.0, 50.0) }
-  tab.point_at(css("#board"), x, y)
+  if is_drag { point_at_room(tab, "A3") } else { point_at_edge(tab, "A1-B1") }
   tab.pointer_down()
-  if is_drag { tab.point_at(css("#board"), 150.0, 250.0) }
+  if is_drag { point_at_room(tab, "B3") }
 }
 
 fn end_press(tab: BrowserTab, is_drag: Bool) {
-  if is_drag { tab.point_at(css("#board"), 250.0, 250.0) }
+  if is_drag { point_at_room(tab, "C3") }
   tab.pointer_up()
 }
 

@@ -1,5 +1,5 @@
 import test_tabs { BrowserTab, css, open_tab }
-import ../playing { click_at, drag_through, porch }
+import ../playing { click_edges, drag_rooms, porch }
 
 with test_tabs
 
@@ -10,7 +10,7 @@ fn penciled(tab: BrowserTab, room: Str) -> List<Text> {
 test "the thread runs round a dead end, and pencils in its step" {
   tab = open_tab(porch)
   expect tab.count(css(".thread")) == 2 and penciled(tab, "A3").is_empty()
-  drag_through(tab, [(150.0, 150.0), (50.0, 150.0), (50.0, 250.0)])
+  drag_rooms(tab, "B2 A2 A3")
   expect penciled(tab, "A3") == ["4"] and tab.count(css(".penciled text")) == 1
 
   // She goes down A3's east side, which is on her left, and comes back up its west side.
@@ -20,9 +20,9 @@ test "the thread runs round a dead end, and pencils in its step" {
 
 test "the thread snags on an opening that the book rules out, until it's rubbed out" {
   tab = open_tab(porch)
-  drag_through(tab, [(150.0, 250.0), (50.0, 250.0)])
+  drag_rooms(tab, "B3 A3")
   expect tab.attribute(css(".snag"), "transform")
     == "translate(150 250) rotate(270) translate(0 -50)"
-  click_at(tab, 100.0, 250.0)
+  click_edges(tab, "A3-B3")
   expect tab.count(css(".snag")) == 0
 }

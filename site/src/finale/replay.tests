@@ -1,6 +1,6 @@
 import test_tabs { BrowserTab, css, open_blank_tab, open_tab, wait }
 import time { Date }
-import ../playing { choose_wing, drag_through, drawn, open_and_solve, porch, solve_porch }
+import ../playing { choose_wing, drag_rooms, drawn, open_and_solve, porch, press_keys, solve_porch }
 
 with test_tabs
 
@@ -45,15 +45,14 @@ test "the slider goes through the whole tour" {
 
 test "the openings alone solve a maze, and its walls are then drawn" {
   tab = open_tab(porch)
-  drag_through(tab, [(150.0, 250.0), (150.0, 50.0), (50.0, 50.0), (250.0, 50.0)])
-  drag_through(tab, [(50.0, 250.0), (50.0, 150.0), (250.0, 150.0), (250.0, 250.0)])
+  drag_rooms(tab, "B3 B1 A1 C1")
+  drag_rooms(tab, "A3 A2 C2 C3")
   expect tab.is_visible("Pause") and drawn(tab, "wall") == "A1-A2 C1-C2 A3-B3 B3-C3"
 }
 
 test "a finished maze ignores the keys for marks and hints, and Undo reopens it" {
   tab = solved_porch()
-  tab.press("w")
-  tab.press("h")
+  press_keys(tab, "w h")
   expect tab.is_visible("Pause") and tab.has_text(css(".speech"), "without a single hint")
   tab.click("Undo")
   expect tab.is_visible("Ask for a hint") and drawn(tab, "wall") == "A1-A2 C1-C2 A3-B3"

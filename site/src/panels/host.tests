@@ -2,8 +2,8 @@ import test_tabs { css, open_blank_tab, open_tab }
 import time { Date }
 import ../logic/puzzle { Wing }
 import ../playing {
-  choose_wing, click_at, click_edges, drag_through, drawn, marks, open_and_solve, porch, press_keys,
-  said, solve_porch,
+  choose_wing, click_edges, click_start_over, courtyard, drag_rooms, drag_through, drawn, gallery,
+  marks, open_and_solve, porch, press_keys, said, solve_porch,
 }
 import ../storing { saved_work }
 
@@ -24,25 +24,24 @@ test "a hint explains itself and lights its rooms, and marks nothing until it's 
 }
 
 test "a hint about a gap opens that page, and can be followed by hand" {
-  tab = open_tab("/?day=2027-01-08&wing=courtyard")
-  drag_through(tab, [(300.0, 100.0), (300.0, 200.0)])
+  tab = open_tab(courtyard)
+  drag_through(tab, [(300.0, 100.0), (300.0, 200.0)])  // This walls C2-D2.
   tab.click("Ask for a hint")
   expect said(tab)
     == "Mind the gap: Steps 22 and 24 are consecutive visits to D2, so the branch between "
       + "them has 1 room. With her left hand on the wall, only D2→D1→D2 fits."
   expect tab.is_visible("Room D2") and tab.is_visible("Mark 1 opening and 1 wall")
 
-  click_at(tab, 300.0, 50.0)
-  click_at(tab, 350.0, 100.0)
+  click_edges(tab, "C1-D1 D1-D2")
   expect tab.is_visible("Mark 1 opening")
-  click_at(tab, 350.0, 100.0)
+  click_edges(tab, "D1-D2")
   expect tab.is_visible("Ask for a hint")
 }
 
 test "a hint lapses when another mark changes, or the puzzle does" {
   tab = open_tab(porch)
   tab.click("Ask for a hint")
-  click_at(tab, 50.0, 100.0)
+  click_edges(tab, "A1-A2")
   tab.click("Ask for a hint")
   choose_wing(tab, "Gallery")
   expect tab.count(css(".proposal")) == 0
@@ -59,18 +58,16 @@ test "a hint isn't carried to another morning, even one with the same gate" {
 
 test "starting over doesn't reset the count of hints" {
   tab = open_tab(porch)
-  for label in ["Ask for a hint", "Mark 4 openings", "Start over", "Rub them out"] {
-    tab.click(label)
-  }
-
+  tab.click("Ask for a hint")
+  tab.click("Mark 4 openings")
+  click_start_over(tab)
   solve_porch(tab)
   expect said(tab).contains("You mapped the Porch with 1 hint.")
 }
 
 test "a hint finds a mistake, and rubs it out" {
   tab = open_tab(porch)
-  click_at(tab, 50.0, 100.0)
-  click_at(tab, 200.0, 50.0)
+  click_edges(tab, "A1-A2 B1-C1")
   tab.click("Ask for a hint")
   expect said(tab).ends_with("Your mark between B1 and C1 is a mistake. Everything else is right.")
   tab.click("Rub it out")
@@ -91,12 +88,12 @@ test "the minotaur counts the hints, even through a reload, and leads on to the 
 
 test "the minotaur says so when the thread snags, or enough walls are marked but one is wrong" {
   tab = open_tab(porch)
-  drag_through(tab, [(150.0, 250.0), (50.0, 250.0)])
+  drag_rooms(tab, "B3 A3")
   expect tab.is_visible("The thread has snagged")
   tab.click("Undo")
   click_edges(tab, "A1-B1 C1-C2 B3-C3")
   expect tab.is_visible("Take your time")
-  click_at(tab, 100.0, 250.0)
+  click_edges(tab, "A3-B3")
   expect tab.is_visible("A fine try, but not my maze")
   click_edges(tab, "A1-A2")
   expect tab.is_visible("I seal no rooms")
@@ -146,7 +143,7 @@ test "no hint is seen, followed, asked for or counted during a supposition" {
 }
 
 test "Undo and Redo bring back each of two lapsed hints, uncounted" {
-  tab = open_tab("/?day=2027-01-08&wing=gallery")
+  tab = open_tab(gallery)
   press_keys(tab, "h h h ctrl+z")
   expect tab.count(css(".wall, .opening")) == 0
   expect tab.is_visible("Mark 2 openings") and said(tab).contains("A1")
@@ -202,6 +199,6 @@ test "he names a premise from the west, whichever side it was marked from" {
   expect said(by_key).contains("Your premise is an opening between A2 and B2.")
 
   by_drag.click("Suppose")
-  drag_through(by_drag, [(250.0, 150.0), (50.0, 150.0)])
+  drag_rooms(by_drag, "C2 A2")
   expect said(by_drag).contains("Your premise is an opening between B2 and C2.")
 }

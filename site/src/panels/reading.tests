@@ -1,14 +1,12 @@
 import test_tabs { BrowserTab, css, open_tab }
 import ../playing {
-  choose_wing, click_at, click_edges, click_room, drag_through, page_in, porch, right_click_edges,
+  choose_wing, click_edges, click_room, drag_rooms, gallery, page_in, porch, right_click_edges,
   rooms_with,
 }
 import ../state/save_format { Work }
 import ../storing { put_save, save_of, saved_text }
 
 with test_tabs
-
-const gallery = "/?day=2027-01-08&wing=gallery"
 
 fn heading(tab: BrowserTab) -> Text { tab.texts(css(".reading header > *")).join(", ") }
 
@@ -31,14 +29,14 @@ test "the busiest page is open at first, with a branch for each gap" {
 }
 
 test "no size is given beside a blot or across one" {
-  tab = open_tab("/?day=2027-01-08&wing=gallery")
+  tab = open_tab(gallery)
   tab.click("Step 28, in C4")
   expect tab.texts(css(".gap b")) == ["size unknown", "size unknown"]
   expect tab.count(css(".tint")) == 0
 }
 
 test "a blotted step isn't given away by the page, the list of steps or the screen reader" {
-  tab = open_tab("/?day=2027-01-08&wing=gallery")
+  tab = open_tab(gallery)
   tab.click("Step 28, in C4")
   expect tab.texts(css(".reading .entry")) == ["28", "", "42"]
   expect tab.texts(css("#spoken"))[0].starts_with("C4: 28, a blot, 42;")
@@ -56,17 +54,17 @@ test "a room with no page, and the list of steps, show what the thread has settl
   tab = open_tab(porch)
   expect tab.texts(css(".step small")).join(" ") == "B3 B2 A2 A2 B2 B2 C2 C2 B2 B3"
   expect tab.texts(css(".step.missing")).join(" ") == "4 7 8 9 10 11 14"
-  click_at(tab, 50.0, 250.0)
+  click_room(tab, "A3")
   expect tab.is_visible("Room A3") and tab.is_visible("10 of 17 placed")
 
-  drag_through(tab, [(150.0, 150.0), (50.0, 150.0), (50.0, 250.0)])
+  drag_rooms(tab, "B2 A2 A3")
   expect heading(tab) == "Room A3, No page: from the thread" and read(tab) == "4 in pencil"
   expect tab.is_visible("Step 4, in A3") and tab.is_visible("11 of 17 placed")
   expect tab.texts(css("button.step:not(.signed) b")) == ["4"]
 }
 
 test "a room that was chosen in a large wing isn't carried to a small one" {
-  tab = open_tab("/?day=2027-01-08&wing=gallery")
+  tab = open_tab(gallery)
   tab.click("Step 33, in D4")
   choose_wing(tab, "Porch")
   expect tab.is_visible("Room B2")

@@ -1,7 +1,7 @@
 // Which hint shows, and which are counted, whatever the player has done in between.
 import random
 import test_tabs { BrowserTab, css, open_tab }
-import ../playing { choose_wing, porch, press_keys, said }
+import ../playing { choose_wing, courtyard, porch, press_keys, said }
 import ../storing { put_missed_save, put_save, save_of, saved_puzzles, saved_work }
 import ./save_format { Work }
 
@@ -25,7 +25,7 @@ test "a hint returns with its marks, and asking is counted unless it repeats the
   var rng = random.new(each(0..8))
   var seen = List<Seen>(), count = 0
   var last_counted: Text? = none
-  tab = open_tab("/?day=2027-01-08&wing=courtyard")
+  tab = open_tab(courtyard)
   for _ in 0..50 {
     move = moves[rng.below(moves.size)]
     is_asking = move == "h" and tab.is_visible("Ask for a hint") and tab.is_disabled("Drop")

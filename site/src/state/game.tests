@@ -1,5 +1,8 @@
 import test_tabs { css, open_tab }
-import ../playing { choose_wing, click_at, drawn, marks, porch, said, solve_porch }
+import ../playing {
+  choose_wing, click_edges, click_start_over, courtyard, drawn, marks, porch, press_keys,
+  run_command, said, solve_porch,
+}
 import ../storing { put_missed_save, put_save, save_of, saved_text, saved_work }
 import ./save_format { Work }
 
@@ -7,10 +10,10 @@ with test_tabs
 
 test "each puzzle keeps its own marks, through a reload, and Undo doesn't cross between them" {
   tab = open_tab(porch)
-  click_at(tab, 50.0, 100.0)
+  click_edges(tab, "A1-A2")
   tab.click("Previous morning")
   expect drawn(tab, "wall") == "" and tab.is_disabled("Undo")
-  click_at(tab, 100.0, 50.0)
+  click_edges(tab, "A1-B1")
   tab.click("Next morning")
   choose_wing(tab, "Gallery")
   expect tab.count(css(".wall")) == 0
@@ -36,14 +39,14 @@ test "a wing loses its tick when the win is undone, and a full but wrong plan ge
   expect tab.count(css("small.solved")) == 1
   tab.click("Undo")
   expect tab.count(css("small.solved")) == 0
-  click_at(tab, 200.0, 50.0)
+  click_edges(tab, "B1-C1")
   expect tab.count(css(".wall")) == 4 and tab.count(css("small.solved, #replay")) == 0
 }
 
 test "starting over takes back a win, and Undo restores it" {
   tab = open_tab(porch)
   solve_porch(tab)
-  for label in ["Start over", "Rub them out"] { tab.click(label) }
+  click_start_over(tab)
   expect marks(tab) == "" and tab.count(css("small.solved")) == 0
   expect said(tab).starts_with("Welcome. I rebuilt at dawn.")
 
@@ -55,19 +58,18 @@ test "starting over takes back a win, and Undo restores it" {
 
 test "two tabs add to one plan, and neither can undo the other's work" {
   (first, second) = (open_tab(porch), open_tab(porch))
-  click_at(first, 50.0, 100.0)
-  click_at(second, 250.0, 100.0)
+  click_edges(first, "A1-A2")
+  click_edges(second, "C1-C2")
   expect first.is_disabled("Undo")
-  click_at(first, 100.0, 250.0)
+  click_edges(first, "A3-B3")
   expect drawn(first, "wall") == "A1-A2 C1-C2 A3-B3"
     and drawn(second, "wall") == "A1-A2 C1-C2 A3-B3"
 }
 
 test "starting over can still be undone after a hint for another puzzle in another tab" {
-  (tab, other) = (open_tab(porch), open_tab("/?day=2027-01-08&wing=courtyard"))
+  (tab, other) = (open_tab(porch), open_tab(courtyard))
   tab.press("w")
-  tab.click("Start over")
-  tab.click("Rub them out")
+  click_start_over(tab)
   other.press("h")
   tab.press("ctrl+z")
   expect drawn(tab, "wall") == "B1-B2"
@@ -76,16 +78,16 @@ test "starting over can still be undone after a hint for another puzzle in anoth
 test "another tab ends Undo and Redo just when it changes this puzzle's marks" {
   set_time_limit(120s)
   tab = open_tab(porch)
-  for key in ["w", "a", "ctrl+z"] { tab.press(key) }
+  press_keys(tab, "w a ctrl+z")
 
-  other = open_tab(each(porch, "/?day=2027-01-07&wing=porch", "/?day=2027-01-08&wing=courtyard"))
-  for key in each("h", "h h", "s d", "s d ctrl+z ctrl+z").words() { other.press(key) }
+  other = open_tab(each(porch, "/?day=2027-01-07&wing=porch", courtyard))
+  press_keys(other, each("h", "h h", "s d", "s d ctrl+z ctrl+z"))
   is_changed = (drawn(tab, "wall"), drawn(tab, "opening")) != ("B1-B2", "")
   expect (tab.is_disabled("Undo"), tab.is_disabled("Redo")) == (is_changed, is_changed)
 
   // Nor do the keys reach back past that change, even after a new mark.
   walls = drawn(tab, "wall")
-  for key in ["ctrl+shift+z", "ctrl+z", "d", "ctrl+z", "ctrl+z"] { tab.press(key) }
+  press_keys(tab, "ctrl+shift+z ctrl+z d ctrl+z ctrl+z")
   expect drawn(tab, "wall") == if is_changed { walls } else { "" }
 }
 
@@ -110,16 +112,11 @@ test "whatever is done in a tab that missed a save changes only what the player 
 
   // This tab knows of one wall, and the other has added two more.
   tab = open_tab(porch)
-  for key in ["w", "a", "ctrl+z"] { tab.press(key) }
+  press_keys(tab, "w a ctrl+z")
   expect saved_text(tab) == save_of(Work { marks: "...#........" })
   put_missed_save(tab, save_of(Work { marks: ".#.##.......", hints: 3 }))
 
-  if command == "Start over" {
-    for label in ["Start over", "Rub them out"] { tab.click(label) }
-  } else {
-    for key in command.words() { tab.press(key) }
-  }
-
+  run_command(tab, command)
   hinted_marks: Text? = if hints == 4 { ".#.##......." } else { none }
   expect saved_text(tab) == save_of(Work { marks, hints: u32(hints), hinted_marks })
 }
@@ -127,14 +124,14 @@ test "whatever is done in a tab that missed a save changes only what the player 
 // This is the one area that Stet puts back after a crash, which test/crash.py tries for real.
 test "marks and hints are saved where they outlast a killed browser" {
   tab = open_tab(porch)
-  for key in ["w", "h"] { tab.press(key) }
+  press_keys(tab, "w h")
   expect saved_text(tab)
     == save_of(Work { marks: "...#........", hints: 1, hinted_marks: "...#........" })
 }
 
 test "play carries on from what the first version saved, even after another puzzle is played" {
   (key, marks, hints) = each(("w", ".#.##.......", 3), ("h", ".#..#.......", 4))
-  tab = open_tab("/?day=2027-01-08&wing=courtyard")
+  tab = open_tab(courtyard)
   put_save(tab, save_of(Work { marks: ".#..#.......", hints: 3 }), area: :local)
   tab.press("h")
   tab.visit(porch)
@@ -143,7 +140,7 @@ test "play carries on from what the first version saved, even after another puzz
   expect saved_work(tab) == Work { marks, hints: u32(hints), hinted_marks }
 
   // The old marks don't come back once they're rubbed out.
-  for label in ["Start over", "Rub them out"] { tab.click(label) }
+  click_start_over(tab)
   tab.reload()
   expect drawn(tab, "wall") == ""
 }
@@ -154,8 +151,7 @@ test "the game goes on when what's saved is garbled, or nothing can be saved" {
   put_save(tab, "moo")
   tab.reload()
   tab.set_storage_full(true)
-  click_at(tab, 50.0, 100.0)
-  click_at(tab, 250.0, 100.0)
+  click_edges(tab, "A1-A2 C1-C2")
   expect drawn(tab, "wall") == "A1-A2 C1-C2"
 }
 
@@ -163,7 +159,7 @@ test "marks that can't be saved outlast a hint and an Undo, and are saved once t
   tab = open_tab(porch)
   tab.press("w")
   tab.set_storage_full(true)
-  for key in ["a", "d", "h", "ctrl+z"] { tab.press(key) }
+  press_keys(tab, "a d h ctrl+z")
   expect drawn(tab, "wall") == "B1-B2 A2-B2"
 
   tab.set_storage_full(false)

@@ -1,23 +1,23 @@
 import test_tabs { css, open_tab }
-import ../playing { drawn, porch, press_keys }
+import ../playing { drawn, hold_key, porch, press_keys }
 
 with test_tabs
 
 test "the keys move within the maze, mark a room's sides, and are read out" {
   tab = open_tab(porch)
   tab.focus(css("#board"))
-  for key in ["left", "left", "w", "d", "d", "a"] { tab.press(key) }
+  press_keys(tab, "left left w d d a")
   expect (drawn(tab, "wall"), drawn(tab, "opening")) == ("A1-A2", "A2-B2")
   expect tab.texts(css("#spoken"))
     == ["A2: 3, 5; north is a wall, east is an opening, south is unmarked, west is a wall."]
 
-  for key in ["up", "right", "s", "right", "down", "a"] { tab.press(key) }
+  press_keys(tab, "up right s right down a")
   expect drawn(tab, "wall") == "A1-A2 B1-B2 B2-C2"
 }
 
 test "the keys ask for a hint, follow it, undo it and redo it" {
   tab = open_tab(porch)
-  for key in ["h", "h", "ctrl+z"] { tab.press(key) }
+  press_keys(tab, "h h ctrl+z")
   expect drawn(tab, "opening") == ""
   tab.press("ctrl+shift+z")
   expect drawn(tab, "opening") == "B1-B2 A2-B2 B2-C2 B2-B3"
@@ -25,12 +25,8 @@ test "the keys ask for a hint, follow it, undo it and redo it" {
 
 test "a held key marks once, or asks for one hint" {
   tab = open_tab(porch)
-  for key in ["w", "h"] {
-    tab.key_down(key)
-    tab.key_repeat(key)
-    tab.key_up(key)
-  }
-
+  hold_key(tab, "w")
+  hold_key(tab, "h")
   expect drawn(tab, "wall") == "B1-B2" and tab.is_visible("Rub it out")
 }
 

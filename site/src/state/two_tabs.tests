@@ -1,7 +1,8 @@
 // A supposition in two tabs at once.
 import test_tabs { BrowserTab, open_tab }
 import ../playing {
-  click_edges, enabled_chalk_buttons, marks, porch, press_keys, right_click_edges, said,
+  click_edges, enabled_chalk_buttons, hold_key, marks, porch, press_keys, right_click_edges,
+  run_command, said,
 }
 import ../storing { put_missed_save, saved_text, saved_work }
 
@@ -24,11 +25,6 @@ fn tab_that_missed(seen: Str, missed: Str) -> BrowserTab {
   press_keys(first, missed)
   save_unheard(first, second)
   second
-}
-
-fn run(tab: BrowserTab, command: Str) {
-  if command != "Start over" { return press_keys(tab, command) }
-  for label in ["Start over", "Rub them out"] { tab.click(label) }
 }
 
 test "two tabs show one supposition, and either can add to it or end it" {
@@ -65,7 +61,7 @@ test "a tab that missed the supposition joins it, gets no hint, and doesn't wipe
   set_time_limit(120s)
   (command, ink) = each(("c", "wall B1-B2; "), ("h", "wall B1-B2; "), ("Start over", ""))
   tab = tab_that_missed("w", "c d")
-  run(tab, command)
+  run_command(tab, command)
   expect marks(tab) == "{ink}chalk-wall B2-C2; premise B2-C2"
   expect saved_work(tab)?.hints == 0
 }
@@ -86,7 +82,7 @@ test "chalk from a tab that missed the end never becomes ink, even by way of a n
   set_time_limit(240s)
   (missed, left) = each(("x", ""), ("x c w", "chalk-wall B1-B2; premise B1-B2"))
   tab = tab_that_missed("c w", missed)
-  run(tab, each("d", "w", "k", "x", "o", "Start over"))
+  run_command(tab, each("d", "w", "k", "x", "o", "Start over"))
   expect marks(tab) == left
 }
 
@@ -102,15 +98,13 @@ test "a tab that missed some chalk acts on the newest, but inks no opposite that
     ("w w", "k", "wall B2-B3"),
   )
   tab = tab_that_missed("s c w", missed)
-  run(tab, command)
+  run_command(tab, command)
   expect marks(tab) == left
 }
 
 test "a held key doesn't go on to ink the opposite of a premise that has only just been shown" {
   tab = tab_that_missed("c w", "d w w")
-  tab.key_down("o")
-  tab.key_repeat("o")
-  tab.key_up("o")
+  hold_key(tab, "o")
   expect marks(tab) == "chalk-wall B2-C2; premise B2-C2"
 }
 
