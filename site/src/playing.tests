@@ -78,14 +78,14 @@ pub fn right_click_edges(tab: BrowserTab, names: Str) {
 pub fn said(tab: BrowserTab) -> Text { tab.texts(css(".speech > *")).join(": ") }
 
 // Lists the rooms that have something of this class drawn on them, in reading order.
-pub fn rooms_with(tab: BrowserTab, class: Str) -> Text {
+pub fn rooms_drawn_with(tab: BrowserTab, class: Str) -> Text {
   places = List.filled_by(tab.count(css("#board .{class}")), i => i + 1)
   places
     .filter_map(i => tab.attribute(css("#board > :nth-child({i} of .{class})"), "data-room"))
     .join(" ")
 }
 
-pub fn flagged(tab: BrowserTab) -> Text { rooms_with(tab, "flag") }
+pub fn flagged(tab: BrowserTab) -> Text { rooms_drawn_with(tab, "flag") }
 
 // Lists the porch's edges that are drawn with a class, each by its two rooms, as in "A1-B1".
 pub fn drawn(tab: BrowserTab, class: Str, inside: Str = "main") -> Text {

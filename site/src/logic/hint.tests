@@ -1,12 +1,8 @@
-import time { Date }
 import ../rules/samples { any_true_plan, edge, room, small_plan }
 import ./fact_check { Scene }
 import ./puzzle { Wing }
+import ./sample_puzzles { any_puzzle }
 import ./wording { explain }
-
-fn any_puzzle(wing: Wing, seed: u16) -> Puzzle {
-  Puzzle(Date { year: 2027, month: 1, day: 1 }.plus_days(seed) else panic("it's in range"), wing)
-}
 
 test "hints finish a puzzle from any true plan" (wing: Wing, seed: u16) {
   set_time_limit(120s)
@@ -33,12 +29,12 @@ test "the setter's solution can be resumed from any true plan" (seed: u16) {
 }
 
 test "the setter's solution is that of the book as it's printed" {
-  puzzle = any_puzzle(each(Wing.all), u16(each(0..3)))
+  puzzle = any_puzzle(each(Wing.all), each(0..3))
   expect solver.solve(puzzle.book) == puzzle.solution
 }
 
 test "a hint's words give a size only for neighbors on a page, and count the rooms rightly" {
-  puzzle = any_puzzle(:labyrinth, u16(each(0..12)))
+  puzzle = any_puzzle(:labyrinth, each(0..12))
   var plan = Plan(puzzle.book.grid(), puzzle.book.gate()), sizes_given = 0
   while hint_for(puzzle, plan) is some(advice) {
     for finding in advice.findings() { plan.set(finding.edge, finding.mark) }

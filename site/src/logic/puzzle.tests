@@ -1,10 +1,7 @@
 import ../rules/grid { Edge, Room }
 import ../rules/plan { Plan }
 import ../rules/samples { small_book_of }
-
-fn day_number(n: Int) -> Date {
-  Date { year: 2027, month: 1, day: 1 }.plus_days(n) else panic("the date is out of range")
-}
+import ./sample_puzzles { any_puzzle }
 
 // Counts the mazes that fit a book by trying both marks at every edge that her hand meets. It
 // shares nothing with the solver, and reads only the pages.
@@ -52,10 +49,10 @@ test "with no pages, the count finds all 192 mazes of nine rooms" {
 
 test "just one maze fits each puzzle's book" {
   set_time_limit(120s)
-  expect mazes_that_fit(Puzzle(day_number(each(0..40)), each(Wing.all)).book) == 1
+  expect mazes_that_fit(any_puzzle(each(Wing.all), each(0..40)).book) == 1
 }
 
 test "a date always gives the same maze, and the next morning gives another" {
-  maze_on = List.filled_by(3, n => Plan.of(Puzzle(day_number(n / 2), :gallery).tour.maze).symbols())
+  maze_on = List.filled_by(3, n => Plan.of(any_puzzle(:gallery, n / 2).tour.maze).symbols())
   expect maze_on[0] == maze_on[1] and maze_on[1] != maze_on[2]
 }

@@ -1,7 +1,7 @@
 import test_tabs { BrowserTab, css, open_tab }
 import ../playing {
   choose_wing, click_edges, click_room, drag_rooms, gallery, page_in, porch, right_click_edges,
-  rooms_with,
+  rooms_drawn_with,
 }
 import ../state/save_format { Work }
 import ../storing { put_save, save_of, saved_text }
@@ -14,7 +14,7 @@ fn heading(tab: BrowserTab) -> Text { tab.texts(css(".reading header > *")).join
 fn read(tab: BrowserTab) -> Text { tab.texts(css(".reading :is(.entry, .gap > *)")).join(", ") }
 
 fn tints(tab: BrowserTab) -> List<Text> {
-  List.filled_by(3, line => rooms_with(tab, "tint.branch-{line}"))
+  List.filled_by(3, line => rooms_drawn_with(tab, "tint.branch-{line}"))
 }
 
 test "the busiest page is open at first, with a branch for each gap" {

@@ -1,9 +1,8 @@
-import random
 import ./grid { Edge, GridSize }
 import ./maze { Maze }
-import ./plan { Mark }
 import ./samples {
-  any_book, any_maze, any_true_plan, edge, read_maze, room, small_book, small_book_of,
+  any_book, any_maze, any_spoiled_plan, any_true_plan, edge, read_maze, room, small_book,
+  small_book_of,
 }
 import ./tour { Tour }
 
@@ -135,20 +134,11 @@ test "with every mark made, every visit is shown and every gap is measured" (
   }
 }
 
-fn any_plan(maze: Maze, seed: Int) -> Plan {
-  var rng = random.new(seed), plan = any_true_plan(maze, u32(seed))
-  for inner in rng.sample(maze.grid.inner_edges(), 1 + seed % 12) {
-    plan.set(inner, Mark.all[rng.below(3)])
-  }
-
-  plan
-}
-
 test "however wrong the marks are, a room shows just the thread's steps, in order" {
   set_time_limit(120s)
   for seed in 0..600 {
     maze = any_maze(3 + seed % 5, u32(seed))
-    (book, plan) = (any_book(maze, u32(seed)), any_plan(maze, seed))
+    (book, plan) = (any_book(maze, u32(seed)), any_spoiled_plan(maze, u32(seed)))
     known = Thread(book, plan)
     for place in maze.grid.rooms() {
       visits = Visits(book, plan, known, place)
@@ -180,7 +170,7 @@ test "two mazes with the same gate and pages get the same pencil from the same m
     if solution == Plan.of(maze) { continue }
 
     pairs += 1
-    for plan in [any_true_plan(maze, u32(seed)), any_plan(maze, seed)] {
+    for plan in [any_true_plan(maze, u32(seed)), any_spoiled_plan(maze, u32(seed))] {
       expect visits_in_each_room(book, plan) == visits_in_each_room(twin, plan)
     }
   }

@@ -1,6 +1,5 @@
-import random
 import ./grid { GridSize }
-import ./samples { any_maze, edge, room, small_maze, small_plan }
+import ./samples { any_maze, any_plan, edge, room, small_maze, small_plan }
 
 test "a mark shows from both rooms, and the outer wall and the gate can't be changed" {
   var plan = small_plan()
@@ -66,8 +65,6 @@ test "an unknown symbol is read as a blank" {
 
 test "any plan reads back as it was saved" (size: GridSize, seed: u32) {
   maze = any_maze(size, seed)
-  var rng = random.new(seed), plan = Plan(maze.grid, maze.gate)
-  for inner in maze.grid.inner_edges() { plan.set(inner, Mark.all[rng.below(3)]) }
-
+  plan = any_plan(maze, seed)
   expect Plan(maze.grid, maze.gate).with_symbols(plan.symbols()) == plan
 }

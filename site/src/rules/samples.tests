@@ -3,7 +3,7 @@ import random
 import ./grid { Edge, Grid, GridSize, Room, Side }
 import ./book { Book }
 import ./tour { Tour }
-import ./plan { Plan, true_mark }
+import ./plan { Mark, Plan, true_mark }
 import ./mason
 import ./maze { Maze, WayOut }
 
@@ -83,4 +83,23 @@ pub fn any_true_plan(maze: Maze, seed: u32) -> Plan {
   }
 
   plan
+}
+
+// This plan has a random mark on every edge.
+pub fn any_plan(maze: Maze, seed: u32) -> Plan {
+  var rng = random.new(seed), plan = Plan(maze.grid, maze.gate)
+  mark_at_random(edit plan, maze.grid.inner_edges(), edit rng)
+  plan
+}
+
+// This is a true plan but for a few random marks, so the thread gets some way before it snags.
+pub fn any_spoiled_plan(maze: Maze, seed: u32) -> Plan {
+  var rng = random.new(seed), plan = any_true_plan(maze, seed)
+  spoiled = rng.sample(maze.grid.inner_edges(), 1 + seed % 12)
+  mark_at_random(edit plan, spoiled, edit rng)
+  plan
+}
+
+fn mark_at_random(edit plan: Plan, edges: [Edge], edit rng: random.Rng) {
+  for inner in edges { plan.set(inner, Mark.all[rng.below(3)]) }
 }

@@ -1,8 +1,7 @@
-import random
-import ./plan { Mark }
 import ./grid { GridSize }
 import ./samples {
-  any_book, any_maze, any_true_plan, edge, room, small_book, small_book_of, small_plan,
+  any_book, any_maze, any_plan, any_spoiled_plan, any_true_plan, edge, room, small_book,
+  small_book_of, small_plan,
 }
 import ./tour { Tour }
 
@@ -72,19 +71,14 @@ test "however wrong the marks are, the thread never contradicts a page" (
   seed: u32,
 ) {
   maze = any_maze(size, seed)
-  book = any_book(maze, seed)
-  var rng = random.new(seed), plan = Plan(maze.grid, maze.gate)
-  for inner in maze.grid.inner_edges() { plan.set(inner, Mark.all[rng.below(3)]) }
-
+  (book, plan) = (any_book(maze, seed), any_plan(maze, seed))
   expect Thread(book, plan).sightings().all(it => book.allows(it.room, it.step))
 }
 
 test "however wrong the marks are, the thread keeps the tour's rules or else snags" {
   for seed in 0..600 {
     maze = any_maze(3 + seed % 5, u32(seed))
-    (book, edges) = (any_book(maze, u32(seed)), maze.grid.inner_edges())
-    var rng = random.new(seed), plan = any_true_plan(maze, u32(seed))
-    for inner in rng.sample(edges, 1 + seed % 12) { plan.set(inner, Mark.all[rng.below(3)]) }
+    (book, plan) = (any_book(maze, u32(seed)), any_spoiled_plan(maze, u32(seed)))
     thread = Thread(book, plan)
 
     // She crosses an opening once each way.

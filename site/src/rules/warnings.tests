@@ -5,7 +5,7 @@ import ./samples {
   any_book, any_maze, any_true_plan, edge, room, small_book, small_book_of, small_plan,
 }
 
-fn rooms_with(found: [Warning], fault: Fault) -> Text {
+fn rooms_at_fault(found: [Warning], fault: Fault) -> Text {
   found.filter(it => it.fault == fault).map(it => it.room.name()).join(" ")
 }
 
@@ -21,12 +21,13 @@ test "a passage between two rings isn't on either" {
     plan.set(door, :open)
   }
 
-  expect rooms_with(warnings_for(any_book(maze, 1), plan), :on_a_loop) == "A1 B1 D1 E1 A2 B2 D2 E2"
+  expect rooms_at_fault(warnings_for(any_book(maze, 1), plan), :on_a_loop)
+    == "A1 B1 D1 E1 A2 B2 D2 E2"
 }
 
 test "walling in the gate's room seals all the others" {
   plan = small_plan(walls: [edge("B3", :west), edge("B3", :north), edge("B3", :east)])
-  expect rooms_with(warnings_for(small_book_of([]), plan), :sealed) == "A1 B1 C1 A2 B2 C2 A3 C3"
+  expect rooms_at_fault(warnings_for(small_book_of([]), plan), :sealed) == "A1 B1 C1 A2 B2 C2 A3 C3"
 }
 
 test "a blot is a line, the gate is an opening, and the outer wall is a wall" {
