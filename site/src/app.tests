@@ -1,3 +1,4 @@
+// The page as a whole: its addresses, its dates and how it fits a screen.
 import test_tabs { css, open_blank_tab, open_tab, wait }
 import ./playing {
   choose_wing, click_edges, flagged, gallery, page_in, porch, right_click_edges, solve_porch,
@@ -55,48 +56,12 @@ test "the player's own midnight offers a new maze, and leaves the old one open" 
   expect tab.is_visible("March 1, 2027")
 }
 
-test "the rules show a worked example, and keys pressed there don't mark the maze" {
-  tab = open_tab(porch)
-  tab.click("How to play")
-  steps =
-    tab.texts(css("figure:last-child :is(.leaf, .penciled) text")).filter_map(it => it.to_int())
-  expect steps.sorted() == List.filled_by(17, i => i + 1)
-  expect tab.texts(css("figure:last-child [data-room=B2] text")) == ["7", "11"]
-  expect tab.texts(css("figure:last-child :is([data-room=A1], [data-room=B1]) text"))
-    == ["9", "8", "10"]
-  tab.press("w")
-  tab.click("Close")
-  expect tab.count(css(".wall")) == 0
-}
-
 test "the page fits a small phone, before and after it's solved" {
   tab = open_tab(porch)
   tab.resize(340, 700)
   expect not tab.overflows_horizontally(css("html"))
   solve_porch(tab)
   expect tab.is_visible("Pause") and not tab.overflows_horizontally(css("html"))
-}
-
-test "the rules explain chalk and warnings, and list their keys" {
-  tab = open_tab(porch)
-  tab.click("How to play")
-  expect tab.texts(css(".help h2"))
-    == ["House rules", "Marking the maze", "Supposing in chalk", "Warnings"]
-  tab.click(css("summary"))
-  for label in [
-    "Suppose, in chalk",
-    "Keep the chalk",
-    "Drop the chalk",
-    "Ink the opposite of the premise",
-  ] {
-    expect tab.is_visible(label)
-  }
-}
-
-test "the rules explain pencil" {
-  tab = open_tab(porch)
-  tab.click("How to play")
-  expect tab.has_text(css(".help"), "A slanted number in a broken ring is in pencil")
 }
 
 test "a supposition in the labyrinth fits a small phone, and its buttons stay where they are" {

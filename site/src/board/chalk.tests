@@ -1,8 +1,8 @@
+// A supposition in one tab. A press that's held across its start or end is in presses.tests.
 import test_tabs { css, open_tab }
 import ../playing {
   choose_wing, click_edges, click_start_over, drag_rooms, drag_through, enabled_chalk_buttons,
-  flagged, marks, point_at_edge, point_at_room, porch, press_keys, right_click_edges, run_command,
-  said, solve_porch,
+  flagged, marks, porch, press_keys, right_click_edges, run_command, said, solve_porch,
 }
 
 with test_tabs
@@ -127,29 +127,4 @@ test "the thread, the tints, the steps and the tally read chalk as they do ink" 
   round_a3 = css(".thread[data-step='4']")
   expect chalked.attribute(round_a3, "d") == inked.attribute(round_a3, "d")
   expect chalked.count(css(".chalk")) == 2 and inked.count(css(".chalk")) == 0
-}
-
-test "a drag that's begun in chalk marks nothing if the supposition ends before it's let go" {
-  set_time_limit(120s)
-  (key, left) = each(("x", ""), ("k", "wall A1-B1"), ("o", "open A1-B1"))
-  tab = open_tab(porch)
-  tab.click("Suppose")
-  click_edges(tab, "A1-B1")
-  point_at_room(tab, "A2")
-  tab.pointer_down()
-  point_at_room(tab, "C2")
-  expect marks(tab) == "chalk-wall A1-B1; chalk-open A2-B2 B2-C2; premise A1-B1"
-  tab.press(key)
-  tab.pointer_up()
-  expect marks(tab) == left
-}
-
-test "a click that's held across Drop inks no wall" {
-  tab = open_tab(porch)
-  tab.click("Suppose")
-  point_at_edge(tab, "A1-B1")
-  tab.pointer_down()
-  tab.press("x")
-  tab.pointer_up()
-  expect marks(tab) == ""
 }

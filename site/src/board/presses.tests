@@ -1,9 +1,34 @@
 // What a click or a drag marks when something else happens before it's let go.
 import test_tabs { BrowserTab, open_tab }
-import ../playing { marks, point_at_edge, point_at_room, porch, press_keys }
+import ../playing { click_edges, marks, point_at_edge, point_at_room, porch, press_keys }
 import ../storing { put_missed_save, put_save, saved_text }
 
 with test_tabs
+
+test "a click that's held across Drop inks no wall" {
+  tab = open_tab(porch)
+  tab.click("Suppose")
+  point_at_edge(tab, "A1-B1")
+  tab.pointer_down()
+  tab.press("x")
+  tab.pointer_up()
+  expect marks(tab) == ""
+}
+
+test "a drag that's begun in chalk marks nothing if the supposition ends before it's let go" {
+  set_time_limit(120s)
+  (key, left) = each(("x", ""), ("k", "wall A1-B1"), ("o", "open A1-B1"))
+  tab = open_tab(porch)
+  tab.click("Suppose")
+  click_edges(tab, "A1-B1")
+  point_at_room(tab, "A2")
+  tab.pointer_down()
+  point_at_room(tab, "C2")
+  expect marks(tab) == "chalk-wall A1-B1; chalk-open A2-B2 B2-C2; premise A1-B1"
+  tab.press(key)
+  tab.pointer_up()
+  expect marks(tab) == left
+}
 
 // A click is on A1-B1, and a drag has gone from A3 to B3.
 fn begin_press(tab: BrowserTab, is_drag: Bool) {

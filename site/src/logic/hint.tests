@@ -1,3 +1,4 @@
+// The hint that a plan gets. Asking for one on the page is in state/asking.tests.
 import ../rules/samples { any_true_plan, edge, room, small_plan }
 import ./fact_check { Scene }
 import ./puzzle { Wing }

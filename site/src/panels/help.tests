@@ -1,7 +1,8 @@
+// How to play: its words, and its worked example.
 import test_tabs { BrowserTab, css, open_tab }
 import time { Date }
 import ../logic/puzzle { Wing }
-import ../playing { click_edges, drawn, said, walls_of }
+import ../playing { click_edges, drawn, porch, said, walls_of }
 import ../rules/grid { Grid }
 
 with test_tabs
@@ -12,6 +13,39 @@ fn open_help(address: Str) -> BrowserTab {
   tab = open_tab(address)
   tab.click("How to play")
   tab
+}
+
+test "the rules show a worked example, and keys pressed there don't mark the maze" {
+  tab = open_help(porch)
+  steps =
+    tab.texts(css("figure:last-child :is(.leaf, .penciled) text")).filter_map(it => it.to_int())
+  expect steps.sorted() == List.filled_by(17, i => i + 1)
+  expect tab.texts(css("figure:last-child [data-room=B2] text")) == ["7", "11"]
+  expect tab.texts(css("figure:last-child :is([data-room=A1], [data-room=B1]) text"))
+    == ["9", "8", "10"]
+  tab.press("w")
+  tab.click("Close")
+  expect tab.count(css(".wall")) == 0
+}
+
+test "the rules explain chalk and warnings, and list their keys" {
+  tab = open_help(porch)
+  expect tab.texts(css(".help h2"))
+    == ["House rules", "Marking the maze", "Supposing in chalk", "Warnings"]
+  tab.click(css("summary"))
+  for label in [
+    "Suppose, in chalk",
+    "Keep the chalk",
+    "Drop the chalk",
+    "Ink the opposite of the premise",
+  ] {
+    expect tab.is_visible(label)
+  }
+}
+
+test "the rules explain pencil" {
+  tab = open_help(porch)
+  expect tab.has_text(css(".help"), "A slanted number in a broken ring is in pencil")
 }
 
 test "the example isn't the Porch of May 2, 2027, which those walls still win" {

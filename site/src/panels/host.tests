@@ -1,11 +1,10 @@
+// What the minotaur says and offers. Which hint shows, and the count, are in state/asking.tests.
 import test_tabs { css, open_blank_tab, open_tab }
 import time { Date }
 import ../logic/puzzle { Wing }
 import ../playing {
-  choose_wing, click_edges, click_start_over, courtyard, drag_rooms, drag_through, drawn, gallery,
-  marks, open_and_solve, porch, press_keys, said, solve_porch,
+  click_edges, courtyard, drag_rooms, drag_through, drawn, open_and_solve, porch, press_keys, said,
 }
-import ../storing { saved_work }
 
 with test_tabs
 
@@ -38,33 +37,6 @@ test "a hint about a gap opens that page, and can be followed by hand" {
   expect tab.is_visible("Ask for a hint")
 }
 
-test "a hint lapses when another mark changes, or the puzzle does" {
-  tab = open_tab(porch)
-  tab.click("Ask for a hint")
-  click_edges(tab, "A1-A2")
-  tab.click("Ask for a hint")
-  choose_wing(tab, "Gallery")
-  expect tab.count(css(".proposal")) == 0
-}
-
-test "a hint isn't carried to another morning, even one with the same gate" {
-  tab = open_tab("/?day=2027-01-06&wing=porch")
-  gate = tab.attribute(css(".gate"), "transform")
-  tab.click("Ask for a hint")
-  expect tab.count(css(".proposal")) > 0
-  tab.click("Previous morning")
-  expect tab.attribute(css(".gate"), "transform") == gate and tab.count(css(".proposal")) == 0
-}
-
-test "starting over doesn't reset the count of hints" {
-  tab = open_tab(porch)
-  tab.click("Ask for a hint")
-  tab.click("Mark 4 openings")
-  click_start_over(tab)
-  solve_porch(tab)
-  expect said(tab).contains("You mapped the Porch with 1 hint.")
-}
-
 test "a hint finds a mistake, and rubs it out" {
   tab = open_tab(porch)
   click_edges(tab, "A1-A2 B1-C1")
@@ -72,18 +44,6 @@ test "a hint finds a mistake, and rubs it out" {
   expect said(tab).ends_with("Your mark between B1 and C1 is a mistake. Everything else is right.")
   tab.click("Rub it out")
   expect drawn(tab, "wall") == "A1-A2"
-}
-
-test "the minotaur counts the hints, even through a reload, and leads on to the next wing" {
-  tab = open_tab(porch)
-  tab.click("Ask for a hint")
-  tab.click("Mark 4 openings")
-  tab.click("Ask for a hint")
-  tab.reload()
-  solve_porch(tab)
-  expect said(tab).starts_with("Just as I built it!: You mapped the Porch with 2 hints.")
-  tab.click("On to the Courtyard")
-  expect tab.count(css(".blank")) == 24
 }
 
 test "the minotaur says so when the thread snags, or enough walls are marked but one is wrong" {
@@ -126,50 +86,6 @@ test "he invites nobody to keep a snag, a warning or no chalk at all" {
   expect said(tab).starts_with("I seal no rooms")
   click_edges(tab, "A3-B3")
   expect said(tab).starts_with("The thread has snagged")
-}
-
-test "no hint is seen, followed, asked for or counted during a supposition" {
-  tab = open_tab(porch)
-  press_keys(tab, "h")
-  expect tab.count(css(".proposal")) == 4
-  press_keys(tab, "c h h w h")
-  expect tab.count(css(".proposal, .dimmed")) == 0 and tab.is_disabled("Ask for a hint")
-  expect marks(tab) == "chalk-wall B1-B2; premise B1-B2"
-
-  press_keys(tab, "x")
-  expect tab.is_visible("Mark 4 openings")
-  solve_porch(tab)
-  expect said(tab).contains("You mapped the Porch with 1 hint.")
-}
-
-test "Undo and Redo bring back each of two lapsed hints, uncounted" {
-  tab = open_tab(gallery)
-  press_keys(tab, "h h h ctrl+z")
-  expect tab.count(css(".wall, .opening")) == 0
-  expect tab.is_visible("Mark 2 openings") and said(tab).contains("A1")
-  expect saved_work(tab, puzzle: "2027-01-08 gallery")?.hints == 2
-
-  tab.press("ctrl+shift+z")
-  expect tab.is_visible("Mark 3 openings") and said(tab).contains("B5")
-  expect saved_work(tab, puzzle: "2027-01-08 gallery")?.hints == 2
-}
-
-test "asking again for the last hint is free after a reload, or a look at another wing" {
-  set_time_limit(120s)
-  (keys, count) = each(("h", "1 hint"), ("h h", "2 hints"))
-  tab = open_tab(porch)
-  press_keys(tab, keys)
-  if each(true, false) {
-    tab.reload()
-  } else {
-    for title in ["Gallery", "Porch"] { choose_wing(tab, title) }
-  }
-
-  expect tab.is_visible("Ask for a hint")
-  tab.press("h")
-  expect tab.count(css(".proposal")) > 0
-  solve_porch(tab)
-  expect said(tab).contains("You mapped the Porch with {count}.")
 }
 
 const january_8 = Date { year: 2027, month: 1, day: 8 }
