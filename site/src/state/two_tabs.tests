@@ -1,12 +1,89 @@
-// A supposition in two tabs at once.
+// Two tabs at once: first ones that hear each other's saves, and then ones that miss a save.
 import test_tabs { BrowserTab, open_tab }
 import ../playing {
-  click_edges, enabled_chalk_buttons, hold_key, marks, porch, press_keys, right_click_edges,
-  run_command, said,
+  click_edges, click_start_over, courtyard, drawn, enabled_chalk_buttons, hold_key, marks, porch,
+  press_keys, right_click_edges, run_command, said,
 }
-import ../storing { put_missed_save, saved_text, saved_work }
+import ../storing { put_missed_save, save_of, saved_text, saved_work }
+import ./save_format { Work }
 
 with test_tabs
+
+test "two tabs add to one plan, and neither can undo the other's work" {
+  (first, second) = (open_tab(porch), open_tab(porch))
+  click_edges(first, "A1-A2")
+  click_edges(second, "C1-C2")
+  expect first.is_disabled("Undo")
+  click_edges(first, "A3-B3")
+  expect drawn(first, "wall") == "A1-A2 C1-C2 A3-B3"
+    and drawn(second, "wall") == "A1-A2 C1-C2 A3-B3"
+}
+
+test "starting over can still be undone after a hint for another puzzle in another tab" {
+  (tab, other) = (open_tab(porch), open_tab(courtyard))
+  tab.press("w")
+  click_start_over(tab)
+  other.press("h")
+  tab.press("ctrl+z")
+  expect drawn(tab, "wall") == "B1-B2"
+}
+
+test "another tab ends Undo and Redo just when it changes this puzzle's marks" {
+  set_time_limit(120s)
+  tab = open_tab(porch)
+  press_keys(tab, "w a ctrl+z")
+
+  other = open_tab(each(porch, "/?day=2027-01-07&wing=porch", courtyard))
+  press_keys(other, each("h", "h h", "s d", "s d ctrl+z ctrl+z"))
+  is_changed = (drawn(tab, "wall"), drawn(tab, "opening")) != ("B1-B2", "")
+  expect (tab.is_disabled("Undo"), tab.is_disabled("Redo")) == (is_changed, is_changed)
+
+  // Nor do the keys reach back past that change, even after a new mark.
+  walls = drawn(tab, "wall")
+  press_keys(tab, "ctrl+shift+z ctrl+z d ctrl+z ctrl+z")
+  expect drawn(tab, "wall") == if is_changed { walls } else { "" }
+}
+
+test "two tabs show one supposition, and either can add to it or end it" {
+  (first, second) = (open_tab(porch), open_tab(porch))
+  first.press("c")
+  expect enabled_chalk_buttons(second) == "Drop" and first.is_enabled("Undo")
+  second.press("d")
+  first.press("w")
+  expect marks(second) == "chalk-wall B1-B2 B2-C2; premise B2-C2"
+  second.press("o")
+  expect marks(first) == "open B2-C2" and first.is_disabled("Undo")
+}
+
+test "a hint in a tab that missed another's save doesn't wipe its marks" {
+  tab = open_tab(porch)
+  put_missed_save(tab, save_of(Work { marks: ".#..#.......", hints: 3 }))
+  tab.press("h")
+  tab.reload()
+  expect drawn(tab, "wall") == "A1-A2 C1-C2"
+}
+
+test "whatever is done in a tab that missed a save changes only what the player meant to" {
+  (command, marks, hints) = each(
+    ("d", ".#.##..#....", 3),
+    ("d ctrl+z ctrl+z", ".#.##..#....", 3),
+    ("h", ".#.##.......", 4),
+    ("h h", ".#..#.......", 4),
+    ("ctrl+z", ".#..#.......", 3),
+    ("ctrl+shift+z", ".#.###......", 3),
+    ("Start over", ".#..#.......", 3),
+  )
+
+  // This tab knows of one wall, and the other has added two more.
+  tab = open_tab(porch)
+  press_keys(tab, "w a ctrl+z")
+  expect saved_text(tab) == save_of(Work { marks: "...#........" })
+  put_missed_save(tab, save_of(Work { marks: ".#.##.......", hints: 3 }))
+
+  run_command(tab, command)
+  hinted_marks: Text? = if hints == 4 { ".#.##......." } else { none }
+  expect saved_text(tab) == save_of(Work { marks, hints: u32(hints), hinted_marks })
+}
 
 // These are in different browsers, so that `save_unheard` decides what each one misses.
 fn deaf_tabs() -> (BrowserTab, BrowserTab) { (open_tab(porch), open_tab(porch, browser: "other")) }
@@ -25,17 +102,6 @@ fn tab_that_missed(seen: Str, missed: Str) -> BrowserTab {
   press_keys(first, missed)
   save_unheard(first, second)
   second
-}
-
-test "two tabs show one supposition, and either can add to it or end it" {
-  (first, second) = (open_tab(porch), open_tab(porch))
-  first.press("c")
-  expect enabled_chalk_buttons(second) == "Drop" and first.is_enabled("Undo")
-  second.press("d")
-  first.press("w")
-  expect marks(second) == "chalk-wall B1-B2 B2-C2; premise B2-C2"
-  second.press("o")
-  expect marks(first) == "open B2-C2" and first.is_disabled("Undo")
 }
 
 test "ink from a tab that missed the supposition replaces its chalk, and outlasts its end" {
