@@ -1,5 +1,8 @@
 #!/usr/bin/env python3
-"""Kills the browser, and plays while the built page is opening again."""
+"""Kills the browser, and plays while the built page is opening again.
+
+Each check is given the site's address, and returns a list of what went wrong.
+"""
 import functools
 import http.server
 import json
@@ -10,6 +13,8 @@ import sys
 import tempfile
 import threading
 import time
+from contextlib import contextmanager
+from dataclasses import dataclass
 from pathlib import Path
 
 sys.dont_write_bytecode = True
@@ -33,17 +38,38 @@ SLEEPING_DISK = """{
 }"""
 
 
+@dataclass(frozen=True)
+class Crash:
+    profile: Path  # The browser's folder, as the crash left it.
+    saved: dict  # Each puzzle's work, as it was just before.
+    places: dict  # Where some of the Labyrinth's edges are in the window.
+
+
 class QuietHandler(http.server.SimpleHTTPRequestHandler):
     def log_message(self, *_):
         pass
 
 
-def address(wing):
-    return f"http://127.0.0.1:{server.server_port}/?day=2027-01-08&wing={wing}"
+def serve(folder):
+    """Serves a folder until the script ends, and returns its address."""
+    handler = functools.partial(QuietHandler, directory=folder)
+    server = http.server.ThreadingHTTPServer(("127.0.0.1", 0), handler)
+    threading.Thread(target=server.serve_forever, daemon=True).start()
+    return f"http://127.0.0.1:{server.server_port}"
 
 
-def play(browser, wing):
-    browser.visit(address(wing))
+@contextmanager
+def scratch_folder():
+    with tempfile.TemporaryDirectory(ignore_cleanup_errors=True) as name:
+        yield Path(name)
+
+
+def address(site, wing):
+    return f"{site}/?day=2027-01-08&wing={wing}"
+
+
+def play(browser, site, wing):
+    browser.visit(address(site, wing))
     browser.wait_for("#board, #replay")
 
 
@@ -79,24 +105,25 @@ def saved_puzzles(browser):
     return json.loads(text)["puzzles"] if text else {}
 
 
-def crash():
-    """Leaves a profile as a crash does. Returns what was saved, and where some edges are drawn."""
-    with Browser(crashed) as browser:
-        play(browser, "labyrinth")
+def play_and_crash(site, folder):
+    """Leaves a profile in the folder as a crash does, with its last saves only in IndexedDB."""
+    profile = folder / "crashed"
+    with Browser(profile) as browser:
+        play(browser, site, "labyrinth")
         click_edges(browser, FIVE_WALLS[:1])
         places = {edge: point_of(browser, edge) for edge in FIVE_WALLS + ["F1-F2"]}
         time.sleep(1)
         browser.quit()
 
-    local_storage = crashed / "Default" / "Local Storage"
+    local_storage = profile / "Default" / "Local Storage"
     shutil.copytree(local_storage, folder / "older")
-    with Browser(crashed) as browser:
-        play(browser, "labyrinth")
+    with Browser(profile) as browser:
+        play(browser, site, "labyrinth")
         click_edges(browser, FIVE_WALLS[1:])
-        play(browser, "porch")
+        play(browser, site, "porch")
         click_edges(browser, ["A1-A2", "C1-C2", "A3-B3", "B3-C3"])
         for wing, keys in [("gallery", "cwa"), ("palace", "hhh")]:
-            play(browser, wing)
+            play(browser, site, wing)
             for key in keys:
                 browser.press(key)
         time.sleep(5)
@@ -108,21 +135,24 @@ def crash():
     # Chromium writes localStorage when it likes, so this makes sure that it hadn't yet.
     shutil.rmtree(local_storage)
     shutil.copytree(folder / "older", local_storage)
-    return saved, places
+    return Crash(profile, saved, places)
 
 
-def after_the_crash():
-    profile = Path(tempfile.mkdtemp(dir=folder)) / "profile"
-    shutil.copytree(crashed, profile, symlinks=True)
-    return Browser(profile)
+@contextmanager
+def browser_after(crash):
+    """Opens a copy of the crashed profile, so that no check sees what another has done."""
+    with scratch_folder() as folder:
+        shutil.copytree(crash.profile, folder / "profile", symlinks=True)
+        with Browser(folder / "profile") as browser:
+            yield browser
 
 
-def check_the_five_walls(title, wing, move, is_blind=False):
+def check_the_five_walls(site, crash, title, wing, move, is_blind):
     """The move comes as the board appears, or else blindly, while a slow device shows nothing."""
-    with after_the_crash() as browser:
+    with browser_after(crash) as browser:
         browser.run_before_each_page(SLEEPING_DISK)
         browser.call("Emulation.setCPUThrottlingRate", rate=6 if is_blind else 1)
-        browser.visit(address(wing))
+        browser.visit(address(site, wing))
         if is_blind:
             time.sleep(1.2)
         else:
@@ -136,13 +166,14 @@ def check_the_five_walls(title, wing, move, is_blind=False):
         time.sleep(0.5)
         seen = [walls_under_row_1(browser)] if wing == "labyrinth" else []
         browser.run_before_each_page("wake_disk()")
-        play(browser, "labyrinth")
-        for walls in seen + [walls_under_row_1(browser)]:
-            if walls not in (FIVE_WALLS, FIVE_WALLS + ["F1-F2"]):
-                failures.append(f"{title} left the walls {walls}")
+        play(browser, site, "labyrinth")
+        seen.append(walls_under_row_1(browser))
+
+    allowed = (FIVE_WALLS, FIVE_WALLS + ["F1-F2"])
+    return [f"{title} left the walls {walls}" for walls in seen if walls not in allowed]
 
 
-def make_every_move(browser):
+def make_every_move(browser, places):
     """Ends with the mouse held down on a wall that the crash took."""
     for place in places.values():
         browser.click(place)
@@ -170,66 +201,77 @@ def includes(later, earlier):
     )
 
 
-def check_that_nothing_is_lost(wing):
-    with after_the_crash() as browser:
+def check_that_nothing_is_lost(site, crash, wing):
+    with browser_after(crash) as browser:
         browser.run_before_each_page(SLEEPING_DISK)
-        browser.visit(address(wing))
+        browser.visit(address(site, wing))
         browser.wait_for("h1")
-        assert saved_puzzles(browser) != saved, "the crash took nothing"
+        assert saved_puzzles(browser) != crash.saved, "the crash took nothing"
         while_blank = time.time()
-        make_every_move(browser)
+        make_every_move(browser, crash.places)
         browser.evaluate("wake_disk()")
         browser.wait_for("#board, #replay")
         time.sleep(0.5)
-        browser.mouse("mouseReleased", places["B1-B2"])
+        browser.mouse("mouseReleased", crash.places["B1-B2"])
 
         # A page that's busy setting its puzzle hears of a move only after it has drawn the board.
         browser.input_time = while_blank
-        make_every_move(browser)
+        make_every_move(browser, crash.places)
         found = saved_puzzles(browser)
-        for name, work in saved.items():
-            if name not in found or not includes(found[name], work):
-                failures.append(f"Early moves in the {wing} lost work in {name}")
+
+    return [
+        f"Early moves in the {wing} lost work in {name}"
+        for name, work in crash.saved.items()
+        if name not in found or not includes(found[name], work)
+    ]
 
 
-def check_that_it_plays_without(*denied):
-    with Browser(tempfile.mkdtemp(dir=folder)) as browser:
+def check_that_it_plays_without(site, *denied):
+    with scratch_folder() as profile, Browser(profile) as browser:
         for name in denied:
             browser.run_before_each_page(
                 f"""Object.defineProperty(window, "{name}", {{
                   get() {{ throw new DOMException("Denied", "SecurityError") }}
                 }})"""
             )
-        play(browser, "labyrinth")
+        play(browser, site, "labyrinth")
         click_edges(browser, FIVE_WALLS)
-        if walls_under_row_1(browser) != FIVE_WALLS:
-            failures.append(f"A first visit without {denied} couldn't be played")
+        walls = walls_under_row_1(browser)
+
+    return [] if walls == FIVE_WALLS else [f"A first visit without {denied} couldn't be played"]
 
 
-if not PROGRAM:
-    Path(os.environ["SKIP_FILE"]).write_text("Chromium isn't installed.")
-    sys.exit()
+def run_checks(site, crash):
+    def click_sixth(browser):
+        browser.click(crash.places["F1-F2"])
 
-handler = functools.partial(QuietHandler, directory=os.environ["SITE"])
-server = http.server.ThreadingHTTPServer(("127.0.0.1", 0), handler)
-threading.Thread(target=server.serve_forever, daemon=True).start()
-failures = []
-
-with tempfile.TemporaryDirectory(ignore_cleanup_errors=True) as name:
-    folder = Path(name)
-    crashed = folder / "crashed"
-    saved, places = crash()
-    sixth = places["F1-F2"]
-
-    check_the_five_walls("A click on the board", "labyrinth", lambda it: it.click(sixth))
-    check_the_five_walls("A blind click", "labyrinth", lambda it: it.click(sixth), is_blind=True)
-    check_the_five_walls("W in the Palace", "palace", lambda it: it.press("w"))
-    check_the_five_walls("A hint", "labyrinth", lambda it: it.press("h"))
+    failures = []
+    for title, wing, move, is_blind in [
+        ("A click on the board", "labyrinth", click_sixth, False),
+        ("A blind click", "labyrinth", click_sixth, True),
+        ("W in the Palace", "palace", lambda it: it.press("w"), False),
+        ("A hint", "labyrinth", lambda it: it.press("h"), False),
+    ]:
+        failures += check_the_five_walls(site, crash, title, wing, move, is_blind)
 
     for wing in ("porch", "gallery", "palace", "labyrinth"):
-        check_that_nothing_is_lost(wing)
+        failures += check_that_nothing_is_lost(site, crash, wing)
 
-    check_that_it_plays_without("indexedDB")
-    check_that_it_plays_without("indexedDB", "localStorage", "sessionStorage")
+    failures += check_that_it_plays_without(site, "indexedDB")
+    failures += check_that_it_plays_without(site, "indexedDB", "localStorage", "sessionStorage")
+    return failures
 
-sys.exit("\n".join(failures) or None)
+
+def main():
+    if not PROGRAM:
+        Path(os.environ["SKIP_FILE"]).write_text("Chromium isn't installed.")
+        return
+
+    site = serve(os.environ["SITE"])
+    with scratch_folder() as folder:
+        failures = run_checks(site, play_and_crash(site, folder))
+    sys.exit("\n".join(failures) or None)
+
+
+if __name__ == "__main__":
+    main()
