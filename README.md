@@ -51,9 +51,11 @@ As you play, a red *thread* follows her as far as your marks allow, and its step
 The proofs are about rules/ and logic/. They don’t rule out a panic, or cover the page that uses
 that code.
 
-**The maze** has no loops (`has_no_loops`) and no sealed rooms (`reaches_every_room`). She turns
-left if she can, or else goes straight on, or right, or back (`turns_left_first`). She crosses each
-opening between two rooms once each way, never crosses a wall, and ends at the gate
+**The maze**
+
+It has no loops (`has_no_loops`) and no sealed rooms (`reaches_every_room`). She turns left if she
+can, or else goes straight on, or right, or back (`turns_left_first`). She crosses each opening
+between two rooms once each way, never crosses a wall, and ends at the gate
 (`crosses_each_opening_twice`).
 
 **The book**
@@ -71,13 +73,13 @@ opening between two rooms once each way, never crosses a wall, and ends at the g
 
 - An edge has the same mark on both sides, and the outer wall and the gate never change (`Plan`).
   Marking one edge of a plan changes no other (`Plan.set`).
-- A plan wins just when it meets the rule in [Playing](#playing) (`Plan.solves`), and then no other
-  maze with that gate fits it (`a_win_leaves_no_doubt`). The replay’s plan is the maze’s own
-  (`Plan.of`).
+- A plan wins just when it has all the walls or all the openings, and no false mark (`Plan.solves`).
+  No other maze with that gate fits it (`a_win_leaves_no_doubt`). The replay’s plan is the maze’s
+  own (`Plan.of`).
 - Chalk lies only where there’s no ink, and chalking changes no ink. The premise stays on its edge
   until you rub it out (`Draft`, `Draft.supposing`, `Draft.set`).
 - Keep, Drop and Opposite change the ink just as [Chalk](#chalk) says (`Draft.ended`).
-- Chalk from a tab that missed a save changes no ink. Its ink changes just the edges that you marked
+- If a tab missed a save, its chalk changes no ink. Its ink changes just the edges that you marked
   or cleared, and removes just the chalk under it (`Draft.with_change`), though the page drops the
   rest if that ink wins.
 
@@ -116,11 +118,13 @@ opening between two rooms once each way, never crosses a wall, and ends at the g
   finish a puzzle from any true plan. Only a hint about a branch gives a size, and no new one offers
   a walk through a marked wall. logic/fact_check.tests checks every sentence of a deduction, and
   examples check the words about a mistake, and that such a hint goes when any mark changes.
-- **The rest of the warnings:** which rooms are on a loop or sealed, and which warning comes first.
+- **The rest of the warnings.** The right rooms are flagged for a loop or as sealed, and the right
+  warning comes first.
 - **Pencil and warnings give nothing away.** They come only from the marks, the gate and what the
   pages show, and a warning reads only a page’s number of lines.
-- **The rest of chalk:** that a move changes just its own edge, which mark is the next premise, how
-  two tabs’ chalk is combined, and telling one supposition from the next.
+- **The rest of chalk.** It never wins, and a move in ink or chalk changes just its own edge.
+  Finding the next premise, combining two tabs’ chalk and telling one supposition from the next are
+  only tested too.
 - **No early move loses work after a crash.** test/crash.py kills Chromium, and plays before the
   saves are back. The page knows that they are because Stet answers a call about a file only
   afterward. Stet doesn’t promise that order, so run the script after upgrading it.
